@@ -1,0 +1,84 @@
+// A numbering run's publishing calendar.
+import ./days { Day, Span, Weekdays }
+
+// A day on which a puzzle may have appeared. If it `is_sure`, then one did.
+pub data Issue { day: Day, is_sure: Bool }
+
+// The run's issues, in order. Other modules refer to an issue by its position in this list.
+pub type Calendar { pub readonly issues: List<Issue>, sure_before: List<Int> }
+  claim every a in 0..@issues.size {
+    every b in a + 1..@issues.size { @issues[a].day < @issues[b].day }
+  }
+  claim @sure_before.size == @issues.size + 1
+  claim every at in 0..=@issues.size {
+    @sure_before[at] == @issues[..at].count(issue => issue.is_sure)
+  }
+
+pub fn Calendar.new() -> Calendar { Calendar { issues: [], sure_before: [0] } }
+
+pub fn Calendar.add(edit self, issue: Issue) {
+  require @issues.is_empty() or @issues[@issues.size - 1].day < issue.day
+
+  @sure_before.push(@sure_before[@issues.size] + if issue.is_sure { 1 } else { 0 })
+  @issues.push(issue)
+}
+
+// Counts the issues that surely had a puzzle, after one position and before another.
+pub fn Calendar.sure_between(self, after: Int, before: Int) -> Int {
+  require -1 <= after and before <= @issues.size
+
+  if before <= after { 0 } else { @sure_before[before] - @sure_before[after + 1] }
+}
+
+// Returns the position of the first issue on or after this day, or the size if there's none.
+pub fn Calendar.first_from(self, day: Day) -> Int {
+  @issues.partition_point(issue => issue.day < day)
+}
+
+// Returns the position of the last issue on or before this day, or -1 if there's none.
+pub fn Calendar.last_until(self, day: Day) -> Int {
+  @issues.partition_point(issue => issue.day <= day) - 1
+}
+
+// Some days of the calendar, either once or in every year.
+pub type Dates = once(Span) | yearly(month: Int, day: Int)
+
+fn Dates.has(self, day: Day) -> Bool {
+  match self {
+    :once(span) => span.has(day)
+    :yearly(month, day_of_month) => {
+      date = days.date_of(day)
+      date.month == month and date.day == day_of_month
+    }
+  }
+}
+
+pub data Period { weekdays: Weekdays, span: Span }
+
+// What the collector knows about when a run's puzzles appeared.
+pub data Schedule {
+  periods: List<Period> = [],  // No puzzle appeared outside these.
+  breaks: List<Dates> = [],    // Nor did one appear on these days.
+  complete: List<Span> = [],   // In these spans, there were no other breaks...
+  doubtful: List<Dates> = [],  // ...except perhaps on these days.
+}
+
+fn Schedule.may_publish(self, day: Day) -> Bool {
+  @periods.any(period => period.span.has(day) and period.weekdays.has(day))
+    and not @breaks.any(dates => dates.has(day))
+}
+
+fn Schedule.is_sure_of(self, day: Day) -> Bool {
+  @complete.any(span => span.has(day)) and not @doubtful.any(dates => dates.has(day))
+}
+
+pub fn Schedule.calendar(self) -> Calendar {
+  var calendar = Calendar.new()
+  first = @periods.map(period => period.span.first).min() else return calendar
+  last = @periods.map(period => period.span.last).max() else return calendar
+  for day in first..=last {
+    if @may_publish(day) { calendar.add(Issue { day, is_sure: @is_sure_of(day) }) }
+  }
+
+  calendar
+}
