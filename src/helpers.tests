@@ -1,6 +1,7 @@
-// Short ways for tests to write dates and calendars.
-import ./calendar { Period }
+// Short ways for tests to write dates, calendars and clues.
+import ./calendar { Calendar, Period, Schedule }
 import ./days { Span, Weekdays }
+import ./evidence { Clue, Number }
 
 pub fn span(text: Str) -> Span { days.parse_span(text) else panic("not a span") }
 
@@ -8,4 +9,20 @@ pub fn weekdays(text: Str) -> Weekdays { days.parse_weekdays(text) else panic("n
 
 pub fn period(on: Str, during: Str) -> Period {
   Period { weekdays: weekdays(on), span: span(during) }
+}
+
+pub fn appeared(number: Number) -> Clue { Clue { number, fact: :appeared, line: number } }
+
+pub fn dated(number: Number, text: Str) -> Clue {
+  Clue { number, fact: :dated(span(text)), line: number }
+}
+
+pub fn on_weekday(number: Number, text: Str) -> Clue {
+  Clue { number, fact: :on_weekday(weekdays(text)), line: number }
+}
+
+// Monday to Saturday in March 1930, which began on a Saturday.
+pub fn march(is_complete: Bool = false) -> Calendar {
+  complete: List<Span> = if is_complete { [span("1930")] } else { [] }
+  Schedule { periods: [period("mon-sat", "1930-03")], complete }.calendar()
 }

@@ -1,0 +1,61 @@
+// Clues about when puzzles appeared, and what it means for a set of dates to agree with them.
+import ./calendar { Calendar }
+import ./days { Span, Weekdays }
+
+// A puzzle's serial number.
+pub type Number = Size
+
+pub type Fact =
+  | appeared     // The puzzle appeared, on a day that we know nothing about.
+  | dated(Span)  // A dated example.
+  | on_weekday(Weekdays)
+  | day_after_previous  // The puzzle before it appeared "yesterday".
+
+// One fact about one puzzle, and the line of the notes that it came from.
+pub data Clue { number: Number, fact: Fact, line: Int }
+
+pub spec fn in_order(clues: [Clue]) -> Bool {
+  every a in 0..clues.size {
+    every b in a..clues.size { clues[a].number <= clues[b].number }
+  }
+}
+
+// Whether the clue could be true of the issue at this position.
+pub fn allows(calendar: Calendar, clue: Clue, at: Int) -> Bool {
+  if not 0 <= at < calendar.issues.size { return false }
+
+  day = calendar.issues[at].day
+  match clue.fact {
+    :appeared => true
+    :dated(span) => span.has(day)
+    :on_weekday(weekdays) => weekdays.has(day)
+    :day_after_previous => at > 0 and calendar.issues[at - 1].day + 1 == day
+  }
+}
+
+// Whether two clues' puzzles could be at these positions. Each number between them needs an issue
+// of its own, and each sure issue between them needs a number.
+pub spec fn can_follow(calendar: Calendar, earlier: Clue, from: Int, later: Clue, to: Int) -> Bool {
+  gap = later.number - earlier.number
+  if not (0 <= from <= to < calendar.issues.size) { return false }
+  if gap == 0 or (gap == 1 and later.fact is :day_after_previous) { return to - from == gap }
+
+  to - from >= gap and calendar.sure_between(from, to) < gap
+}
+
+// Whether this choice of an issue for each clue agrees with all the evidence.
+pub spec fn fits(calendar: Calendar, clues: [Clue], positions: [Int]) -> Bool {
+  positions.size == clues.size
+    and (every i in 0..clues.size { allows(calendar, clues[i], positions[i]) })
+    and every i in 1..clues.size {
+      can_follow(calendar, clues[i - 1], positions[i - 1], clues[i], positions[i])
+    }
+}
+
+// Puts clues in order of their numbers. A "yesterday" comes first among its number's clues, so that
+// it's next to a clue about the puzzle that it refers to.
+pub fn sorted(clues: [Clue]) -> List<Clue> {
+  claim in_order(result) and is_permutation(result, clues)
+
+  clues.sorted_by(clue => (clue.number, clue.fact is not :day_after_previous))
+}
