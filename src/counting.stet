@@ -7,6 +7,27 @@ import ./calendar { Calendar }
 import ./days { Span }
 import ./evidence { Clue, allows, can_follow, fits, in_order }
 
+spec fn none_later(these: [Int], those: [Int]) -> Bool {
+  these.size == those.size and every i in 0..these.size { these[i] <= those[i] }
+}
+
+// Like `fits`, for just the clues from `start` up to `end`.
+spec fn fits_between(
+  calendar: Calendar,
+  clues: [Clue],
+  positions: [Int],
+  start: Int,
+  end: Int,
+) -> Bool {
+  0 <= start
+    and end <= clues.size
+    and positions.size == clues.size
+    and (every i in start..end { allows(calendar, clues[i], positions[i]) })
+    and every i in start + 1..end {
+      can_follow(calendar, clues[i - 1], positions[i - 1], clues[i], positions[i])
+    }
+}
+
 // Whether there's too much room between two positions for these clues' puzzles to be at them.
 fn too_far(calendar: Calendar, earlier: Clue, from: Int, later: Clue, to: Int) -> Bool {
   gap = later.number - earlier.number
@@ -17,8 +38,21 @@ fn too_far(calendar: Calendar, earlier: Clue, from: Int, later: Clue, to: Int) -
 
 // Returns the earliest position of each clue's puzzle, or none if the clues can't all be true.
 pub fn count_forward(calendar: Calendar, clues: [Clue]) -> List<Int>? {
+  proved require in_order(clues)
+  claim if result is some(found) { fits(calendar, clues, found) }
+  claim every truth: List<Int> {
+    if fits(calendar, clues, truth) { result is some(found) and none_later(found, truth) }
+  }
+
   var earliest = List.filled(clues.size, 0), i = 0
   while i < clues.size {
+    invariant 0 <= i <= clues.size and earliest.size == clues.size
+    invariant every at in earliest { at >= 0 }
+    invariant fits_between(calendar, clues, earliest, 0, i)
+    invariant every truth: List<Int> {
+      if fits(calendar, clues, truth) { none_later(earliest, truth) }
+    }
+
     clue = clues[i]
     if i > 0 {
       earliest[i] = max(earliest[i], earliest[i - 1] + clue.number - clues[i - 1].number)
@@ -48,9 +82,22 @@ pub fn count_forward(calendar: Calendar, clues: [Clue]) -> List<Int>? {
 
 // Returns the latest position of each clue's puzzle, or none if the clues can't all be true.
 fn count_backward(calendar: Calendar, clues: [Clue]) -> List<Int>? {
+  proved require in_order(clues)
+  claim if result is some(found) { fits(calendar, clues, found) }
+  claim every truth: List<Int> {
+    if fits(calendar, clues, truth) { result is some(found) and none_later(truth, found) }
+  }
+
   size = calendar.issues.size
   var latest = List.filled(clues.size, size - 1), i = clues.size - 1
   while i >= 0 {
+    invariant -1 <= i < clues.size and latest.size == clues.size
+    invariant every at in latest { at < size }
+    invariant fits_between(calendar, clues, latest, i + 1, clues.size)
+    invariant every truth: List<Int> {
+      if fits(calendar, clues, truth) { none_later(truth, latest) }
+    }
+
     clue = clues[i]
     has_next = i + 1 < clues.size
     if has_next {
@@ -80,10 +127,67 @@ fn count_backward(calendar: Calendar, clues: [Clue]) -> List<Int>? {
   latest
 }
 
+spec fn is_possible(calendar: Calendar, clues: [Clue], dates: [Int]) -> Bool {
+  dates.size == clues.size and any positions: List<Int> {
+    fits(calendar, clues, positions)
+      and every i in 0..clues.size { calendar.issues[positions[i]].day == dates[i] }
+  }
+}
+
+// A higher number's range both starts and ends later.
+pub spec fn higher_is_later(clues: [Clue], spans: [Span]) -> Bool {
+  spans.size == clues.size and every a in 0..clues.size {
+    every b in 0..clues.size {
+      if clues[a].number < clues[b].number {
+        spans[a].first < spans[b].first and spans[a].last < spans[b].last
+      }
+    }
+  }
+}
+
+proof fn numbers_need_issues(calendar: Calendar, clues: [Clue], positions: [Int], a: Int, b: Int) {
+  require fits(calendar, clues, positions), in_order(clues), 0 <= a <= b < clues.size
+  claim positions[b] - positions[a] >= clues[b].number - clues[a].number
+
+  if a < b { numbers_need_issues(calendar, clues, positions, a, b - 1) }
+}
+
+proof fn dates_rise(calendar: Calendar, clues: [Clue], positions: [Int]) {
+  require fits(calendar, clues, positions), in_order(clues)
+  claim every a in 0..clues.size {
+    every b in 0..clues.size {
+      if clues[a].number < clues[b].number { positions[a] < positions[b] }
+    }
+  } by {
+    if a <= b { numbers_need_issues(calendar, clues, positions, a, b) }
+  }
+}
+
 // Returns the range of dates that's left for each clue's puzzle, or none if the clues conflict.
 pub fn narrow(calendar: Calendar, clues: [Clue]) -> List<Span>? {
+  proved require in_order(clues)
+
+  // Clues only conflict if no dates agree with them, and a range has every date that does.
+  claim every truth: List<Int> {
+    if fits(calendar, clues, truth) {
+      result is some(spans)
+        and every i in 0..clues.size { spans[i].has(calendar.issues[truth[i]].day) }
+    }
+  }
+
+  // Both ends of each range are possible, so a range is one day if the evidence leaves only one.
+  claim if result is some(spans) {
+    spans.size == clues.size
+      and is_possible(calendar, clues, spans.map(span => span.first))
+      and is_possible(calendar, clues, spans.map(span => span.last))
+  }
+
+  claim if result is some(spans) { higher_is_later(clues, spans) }
+
   earliest = try count_forward(calendar, clues)
   latest = try count_backward(calendar, clues)
+  proof dates_rise(calendar, clues, earliest)
+  proof dates_rise(calendar, clues, latest)
   List.filled_by(clues.size, i => Span {
     first: calendar.issues[earliest[i]].day,
     last: calendar.issues[latest[i]].day,
