@@ -1,0 +1,114 @@
+// Finds the clues that can't all be true.
+import ./calendar { Calendar }
+import ./counting
+import ./evidence { Clue, Number, in_order }
+
+// Clues that contradict each other or the calendar, and the numbers that they put in doubt.
+pub data Conflict { first: Number, last: Number, clues: List<Clue> }
+
+pub fn Conflict.covers(self, number: Number) -> Bool { @first <= number <= @last }
+
+// A dated example, with the positions of the first and last issue that its date allows.
+data Example { clue: Clue, first: Int, last: Int }
+
+fn example_of(calendar: Calendar, clue: Clue) -> Example? {
+  :dated(span) = clue.fact else return none
+  Example { clue, first: calendar.first_from(span.first), last: calendar.last_until(span.last) }
+}
+
+// Whether there are too few or too many issues between two examples.
+fn clash(calendar: Calendar, earlier: Example, later: Example) -> Bool {
+  gap = later.clue.number - earlier.clue.number
+  if earlier.first + gap > later.last { return true }
+
+  if gap == 0 {
+    later.first > earlier.last
+  } else {
+    calendar.sure_between(earlier.last, later.first) >= gap
+  }
+}
+
+fn between(earlier: Clue, later: Clue) -> Conflict {
+  Conflict { first: earlier.number, last: later.number, clues: [earlier, later] }
+}
+
+// Pairs an example with the highest numbered one that it contradicts. That puts all the others
+// that it contradicts in doubt too, and there are far fewer conflicts to read than pairs.
+fn widest_conflict(calendar: Calendar, examples: [Example], at: Int) -> Conflict? {
+  example = examples[at]
+  if examples[at + 1..].last_where(later => clash(calendar, example, later)) is some(later) {
+    return between(example.clue, later.clue)
+  }
+
+  earlier = try examples[..at].last_where(earlier => clash(calendar, earlier, example))
+  between(earlier.clue, example.clue)
+}
+
+// Names every dated example that contradicts another, or falls on a day without a puzzle.
+pub fn among_examples(calendar: Calendar, clues: [Clue]) -> List<Conflict> {
+  examples = clues.filter_map(clue => example_of(calendar, clue))
+  var found = Set<Conflict>()
+  for at, example in examples {
+    if example.first > example.last {
+      number = example.clue.number
+      found.add(Conflict { first: number, last: number, clues: [example.clue] })
+    }
+
+    if widest_conflict(calendar, examples, at) is some(conflict) { found.add(conflict) }
+  }
+
+  found.keys()
+}
+
+fn agree(calendar: Calendar, clues: [Clue]) -> Bool {
+  proved require in_order(clues)
+
+  counting.count_forward(calendar, clues) is not none
+}
+
+// Returns the size of the shortest prefix of the clues that conflicts. It tries short ones first,
+// so that a run with many conflicts isn't counted to its end for each.
+fn conflicting_prefix(calendar: Calendar, clues: [Clue]) -> Int? {
+  proved require in_order(clues)
+
+  var limit = 1
+  while agree(calendar, clues.first_items(limit)) {
+    if limit >= clues.size { return none }
+    limit *= 2
+  }
+
+  min(limit, clues.size).partition_point(size => agree(calendar, clues[..size]))
+}
+
+// Picks out of some conflicting clues a set that still conflicts, and has none to spare.
+fn culprits(calendar: Calendar, clues: [Clue]) -> List<Clue> {
+  proved require in_order(clues)
+
+  var needed = List<Clue>(), untried = clues.size
+  loop {
+    enough = untried.partition_point(size => agree(calendar, clues[..size] + needed))
+    if enough == 0 { return needed }
+    untried = enough - 1
+    needed.insert(0, clues[untried])
+  }
+}
+
+// Finds each stretch of clues that conflicts, and has no shorter such stretch inside it.
+pub fn among_neighbors(calendar: Calendar, clues: [Clue]) -> List<Conflict> {
+  proved require in_order(clues)
+
+  var found = List<Conflict>(), start = 0
+  while conflicting_prefix(calendar, clues[start..]) is some(size) {
+    end = start + size
+    start += size.partition_point(skipped => not agree(calendar, clues[start + skipped..end])) - 1
+    found.push(Conflict {
+      first: clues[start].number,
+      last: clues[end - 1].number,
+      clues: culprits(calendar, clues[start..end]),
+    })
+
+    start += 1
+  }
+
+  found
+}
