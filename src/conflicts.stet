@@ -1,31 +1,79 @@
 // Finds the clues that can't all be true.
 import ./calendar { Calendar }
 import ./counting
-import ./evidence { Clue, Number, in_order }
+import ./evidence { Clue, Number, allows, can_follow, contradict, in_order }
 
 // Clues that contradict each other or the calendar, and the numbers that they put in doubt.
 pub data Conflict { first: Number, last: Number, clues: List<Clue> }
 
 pub fn Conflict.covers(self, number: Number) -> Bool { @first <= number <= @last }
 
+pub spec fn is_named(found: [Conflict], clue: Clue) -> Bool {
+  any conflict in found { conflict.clues.has(clue) }
+}
+
+pub spec fn is_covered(found: [Conflict], low: Number, high: Number) -> Bool {
+  any conflict in found { conflict.first <= low and high <= conflict.last }
+}
+
 // A dated example, with the positions of the first and last issue that its date allows.
 data Example { clue: Clue, first: Int, last: Int }
 
+spec fn is_placed(calendar: Calendar, example: Example) -> Bool {
+  :dated(span) = example.clue.fact else return false
+  0 <= example.first <= calendar.issues.size
+    and -1 <= example.last < calendar.issues.size
+    and every at in 0..calendar.issues.size {
+      (at >= example.first) == (calendar.issues[at].day >= span.first)
+        and (at <= example.last) == (calendar.issues[at].day <= span.last)
+    }
+}
+
 fn example_of(calendar: Calendar, clue: Clue) -> Example? {
+  claim (result is not none) == (clue.fact is :dated(_))
+  claim if result is some(example) { example.clue == clue and is_placed(calendar, example) }
+
   :dated(span) = clue.fact else return none
   Example { clue, first: calendar.first_from(span.first), last: calendar.last_until(span.last) }
+}
+
+fn examples_in(calendar: Calendar, clues: [Clue]) -> List<Example> {
+  proved require in_order(clues)
+  claim every example in result { is_placed(calendar, example) }
+  claim every a in 0..result.size {
+    every b in a..result.size { result[a].clue.number <= result[b].clue.number }
+  }
+
+  claim every clue in clues {
+    if clue.fact is :dated(_) {
+      any example in result { example.clue == clue }
+    }
+  }
+
+  clues.filter_map(clue => example_of(calendar, clue))
 }
 
 // Whether there are too few or too many issues between two examples.
 fn clash(calendar: Calendar, earlier: Example, later: Example) -> Bool {
   gap = later.clue.number - earlier.clue.number
   if earlier.first + gap > later.last { return true }
+  if gap == 0 { return later.first > earlier.last }
 
-  if gap == 0 {
-    later.first > earlier.last
-  } else {
-    calendar.sure_between(earlier.last, later.first) >= gap
-  }
+  calendar.sure_between(earlier.last, later.first) >= gap
+}
+
+proof fn contradictions_clash(calendar: Calendar, earlier: Example, later: Example) {
+  require is_placed(calendar, earlier), is_placed(calendar, later)
+  require earlier.clue.number <= later.clue.number, contradict(calendar, earlier.clue, later.clue)
+  claim clash(calendar, earlier, later)
+
+  // Otherwise the examples could be at these positions.
+  gap = later.clue.number - earlier.clue.number
+  from = min(earlier.last, later.last - gap)
+  to = max(later.first, from + gap)
+  prove not (allows(calendar, earlier.clue, from)
+    and allows(calendar, later.clue, to)
+    and can_follow(calendar, earlier.clue, from, later.clue, to))
 }
 
 fn between(earlier: Clue, later: Clue) -> Conflict {
@@ -46,15 +94,48 @@ fn widest_conflict(calendar: Calendar, examples: [Example], at: Int) -> Conflict
 
 // Names every dated example that contradicts another, or falls on a day without a puzzle.
 pub fn among_examples(calendar: Calendar, clues: [Clue]) -> List<Conflict> {
-  examples = clues.filter_map(clue => example_of(calendar, clue))
+  proved require in_order(clues)
+  claim every a in 0..clues.size {
+    every b in a + 1..clues.size {
+      if contradict(calendar, clues[a], clues[b]) {
+        is_named(result, clues[a])
+          and is_named(result, clues[b])
+          and is_covered(result, clues[a].number, clues[b].number)
+      }
+    }
+  }
+
+  examples = examples_in(calendar, clues)
   var found = Set<Conflict>()
   for at, example in examples {
+    invariant every a in 0..examples.size {
+      every b in a + 1..examples.size {
+        if clash(calendar, examples[a], examples[b]) {
+          (b >= at or is_named(found.keys(), examples[b].clue))
+            and (a >= at
+              or (is_named(found.keys(), examples[a].clue)
+                and is_covered(found.keys(), examples[a].clue.number, examples[b].clue.number)))
+        }
+      }
+    }
+
     if example.first > example.last {
       number = example.clue.number
       found.add(Conflict { first: number, last: number, clues: [example.clue] })
     }
 
     if widest_conflict(calendar, examples, at) is some(conflict) { found.add(conflict) }
+  }
+
+  prove every earlier in examples {
+    every later in examples {
+      if earlier.clue.number <= later.clue.number
+          and contradict(calendar, earlier.clue, later.clue) {
+        clash(calendar, earlier, later)
+      }
+    }
+  } by {
+    contradictions_clash(calendar, earlier, later)
   }
 
   found.keys()
@@ -86,7 +167,12 @@ fn culprits(calendar: Calendar, clues: [Clue]) -> List<Clue> {
 
   var needed = List<Clue>(), untried = clues.size
   loop {
-    enough = untried.partition_point(size => agree(calendar, clues[..size] + needed))
+    invariant 0 <= untried <= clues.size and in_order(needed)
+    invariant every clue in needed {
+      every other in clues[..untried] { other.number <= clue.number }
+    }
+
+    enough = untried.partition_point(size => agree(calendar, clues[..size] + needed[..]))
     if enough == 0 { return needed }
     untried = enough - 1
     needed.insert(0, clues[untried])

@@ -5,7 +5,7 @@
 // positions agree with all the evidence. Counting backward is its mirror image.
 import ./calendar { Calendar }
 import ./days { Span }
-import ./evidence { Clue, allows, can_follow, fits, in_order }
+import ./evidence { Clue, allows, can_follow, contradict, fits, in_order }
 
 spec fn none_later(these: [Int], those: [Int]) -> Bool {
   these.size == those.size and every i in 0..these.size { these[i] <= those[i] }
@@ -134,6 +134,19 @@ spec fn is_possible(calendar: Calendar, clues: [Clue], dates: [Int]) -> Bool {
   }
 }
 
+// Each range has every date that agrees with the clues, and both of its ends do agree with them. So
+// it's a single day exactly when the evidence leaves only one.
+pub spec fn are_ranges_of(calendar: Calendar, clues: [Clue], spans: [Span]) -> Bool {
+  spans.size == clues.size
+    and is_possible(calendar, clues, spans.map(span => span.first))
+    and is_possible(calendar, clues, spans.map(span => span.last))
+    and every truth: List<Int> {
+      if fits(calendar, clues, truth) {
+        every i in 0..clues.size { spans[i].has(calendar.issues[truth[i]].day) }
+      }
+    }
+}
+
 // A higher number's range both starts and ends later.
 pub spec fn higher_is_later(clues: [Clue], spans: [Span]) -> Bool {
   spans.size == clues.size and every a in 0..clues.size {
@@ -145,11 +158,16 @@ pub spec fn higher_is_later(clues: [Clue], spans: [Span]) -> Bool {
   }
 }
 
-proof fn numbers_need_issues(calendar: Calendar, clues: [Clue], positions: [Int], a: Int, b: Int) {
+proof fn counts_add_up(calendar: Calendar, clues: [Clue], positions: [Int], a: Int, b: Int) {
   require fits(calendar, clues, positions), in_order(clues), 0 <= a <= b < clues.size
   claim positions[b] - positions[a] >= clues[b].number - clues[a].number
+  claim if clues[a].number == clues[b].number {
+    positions[a] == positions[b]
+  } else {
+    calendar.sure_between(positions[a], positions[b]) < clues[b].number - clues[a].number
+  }
 
-  if a < b { numbers_need_issues(calendar, clues, positions, a, b - 1) }
+  if a < b { counts_add_up(calendar, clues, positions, a, b - 1) }
 }
 
 proof fn dates_rise(calendar: Calendar, clues: [Clue], positions: [Int]) {
@@ -159,7 +177,16 @@ proof fn dates_rise(calendar: Calendar, clues: [Clue], positions: [Int]) {
       if clues[a].number < clues[b].number { positions[a] < positions[b] }
     }
   } by {
-    if a <= b { numbers_need_issues(calendar, clues, positions, a, b) }
+    if a <= b { counts_add_up(calendar, clues, positions, a, b) }
+  }
+}
+
+proof fn every_pair_agrees(calendar: Calendar, clues: [Clue], positions: [Int]) {
+  require fits(calendar, clues, positions), in_order(clues)
+  claim every a in 0..clues.size {
+    every b in a + 1..clues.size { not contradict(calendar, clues[a], clues[b]) }
+  } by {
+    counts_add_up(calendar, clues, positions, a, b)
   }
 }
 
@@ -167,27 +194,23 @@ proof fn dates_rise(calendar: Calendar, clues: [Clue], positions: [Int]) {
 pub fn narrow(calendar: Calendar, clues: [Clue]) -> List<Span>? {
   proved require in_order(clues)
 
-  // Clues only conflict if no dates agree with them, and a range has every date that does.
-  claim every truth: List<Int> {
-    if fits(calendar, clues, truth) {
-      result is some(spans)
-        and every i in 0..clues.size { spans[i].has(calendar.issues[truth[i]].day) }
+  claim if result is none {
+    every truth: List<Int> { not fits(calendar, clues, truth) }
+  }
+
+  claim if result is some(spans) { are_ranges_of(calendar, clues, spans) }
+  claim if result is some(spans) { higher_is_later(clues, spans) }
+  claim if result is not none {
+    every a in 0..clues.size {
+      every b in a + 1..clues.size { not contradict(calendar, clues[a], clues[b]) }
     }
   }
-
-  // Both ends of each range are possible, so a range is one day if the evidence leaves only one.
-  claim if result is some(spans) {
-    spans.size == clues.size
-      and is_possible(calendar, clues, spans.map(span => span.first))
-      and is_possible(calendar, clues, spans.map(span => span.last))
-  }
-
-  claim if result is some(spans) { higher_is_later(clues, spans) }
 
   earliest = try count_forward(calendar, clues)
   latest = try count_backward(calendar, clues)
   proof dates_rise(calendar, clues, earliest)
   proof dates_rise(calendar, clues, latest)
+  proof every_pair_agrees(calendar, clues, earliest)
   List.filled_by(clues.size, i => Span {
     first: calendar.issues[earliest[i]].day,
     last: calendar.issues[latest[i]].day,

@@ -52,6 +52,25 @@ pub spec fn fits(calendar: Calendar, clues: [Clue], positions: [Int]) -> Bool {
     }
 }
 
+// Whether these are dated examples that can't both be right: either the higher number doesn't have
+// the later date, or each has an issue on its date, but the count between those never works out.
+pub spec fn contradict(calendar: Calendar, earlier: Clue, later: Clue) -> Bool {
+  :dated(first) = earlier.fact else return false
+  :dated(second) = later.fact else return false
+  if earlier.number < later.number and second.last <= first.first { return true }
+
+  size = calendar.issues.size
+  (any from in 0..size { allows(calendar, earlier, from) })
+    and (any to in 0..size { allows(calendar, later, to) })
+    and every from in 0..size {
+      every to in 0..size {
+        not (allows(calendar, earlier, from)
+          and allows(calendar, later, to)
+          and can_follow(calendar, earlier, from, later, to))
+      }
+    }
+}
+
 // Puts clues in order of their numbers. A "yesterday" comes first among its number's clues, so that
 // it's next to a clue about the puzzle that it refers to.
 pub fn sorted(clues: [Clue]) -> List<Clue> {
