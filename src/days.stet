@@ -17,6 +17,8 @@ pub fn Span.describe(self) -> Text {
   if @is_one_day() { "{date_of(@first)}" } else { "{date_of(@first)} to {date_of(@last)}" }
 }
 
+pub const span_forms = "a date such as 1930-03-04, 1930-03, 1930 or 1930-03-04..1931"
+
 // Reads a day (1930-03-04), a month (1930-03) or a year (1930), or two of those with `..` between.
 pub fn parse_span(text: Str) -> Span? {
   (start, end) = text.cut_text("..")

@@ -1,0 +1,127 @@
+// Reads papers.txt, which has each paper's numbering runs and publishing calendar.
+import time
+import unicode
+import ./calendar { Dates, Period, Schedule }
+import ./days { Span }
+import ./evidence { Number }
+import ./mistakes { BadFile, BadLine, Mistake }
+
+pub const file_name = "papers.txt"
+
+pub data Run {
+  paper: Text,
+  name: Text = "",  // This is empty for a paper that has no `run` lines.
+  schedule: Schedule = Schedule {},
+  solution_lag: Number = 1,  // Puzzle n's solution is printed with puzzle n + solution_lag.
+  line: Int,
+}
+
+pub fn Run.title(self) -> Text {
+  if @name.is_empty() { @paper } else { "{@paper} ({@name})" }
+}
+
+pub fn is_same_name(a: Str, b: Str) -> Bool { unicode.name_key(a) == unicode.name_key(b) }
+
+// A paper's section of the file. Each of its runs starts as a copy of `common`.
+data Paper { common: Run, runs: List<Run> = [] }
+
+// Returns the runs of all the papers.
+pub fn parse(text: Str) -> List<Run> {
+  var papers = List<Paper>(), found = List<Mistake>()
+  for index, line in text.trim_prefix("\u{feff}").lines() {
+    content = line.cut('#').0.trim()
+    if content.is_empty() { continue }
+    read_line(edit papers, content, index + 1) catch e {
+      found.push(Mistake { line: index + 1, message: e.message })
+    }
+  }
+
+  var runs = List<Run>()
+  for paper in papers {
+    if paper.runs.is_empty() { runs.push(paper.common) } else { runs.extend(paper.runs) }
+  }
+
+  if found.is_empty() {
+    found = runs
+      .filter(run => run.schedule.periods.is_empty())
+      .map(run => Mistake { line: run.line, message: "{run.title()} has no `days` line" })
+  }
+
+  if not found.is_empty() { fail BadFile { name: file_name, mistakes: found } }
+  runs
+}
+
+fn read_line(edit papers: List<Paper>, content: Str, line: Int) {
+  (word, rest) = first_word(content)
+  keyword = word.lower_ascii()
+  if keyword == "paper" {
+    is_repeated = papers.any(paper => is_same_name(paper.common.paper, rest))
+
+    // The section starts even if its name is refused, or each of its lines would be a mistake too.
+    papers.push(Paper { common: Run { paper: rest, line } })
+    return check_name(rest, is_repeated)
+  }
+
+  if papers.is_empty() { fail BadLine { message: "expected a `paper` line first" } }
+  edit paper = papers[papers.size - 1]
+  if keyword == "run" {
+    check_name(rest, is_repeated: paper.runs.any(run => is_same_name(run.name, rest)))
+    paper.runs.push(Run { ..paper.common, name: rest, line })
+  } else if paper.runs.is_empty() {
+    paper.common.apply(keyword, rest)
+  } else {
+    paper.runs[paper.runs.size - 1].apply(keyword, rest)
+  }
+}
+
+fn first_word(text: Str) -> (Str, Str) {
+  end = text.find_in(ascii_set(" \t")) else text.size
+  (text[..end], text[end..].trim())
+}
+
+// These names become parts of folder and file names, where brackets mark a scan's first name.
+fn check_name(name: Str, is_repeated: Bool) {
+  has_bad_char = name.chars.any(c => c is '/' | '\\' | '[' | ']' or c.is_unsafe_to_print())
+  if name.is_empty() or name.starts_with(".") or has_bad_char {
+    fail BadLine { message: "expected a name with no slash, square bracket or leading dot" }
+  }
+
+  if is_repeated { fail BadLine { message: "\"{name}\" is listed twice" } }
+}
+
+fn Run.apply(edit self, keyword: Str, rest: Str) {
+  match keyword {
+    "days" => @schedule.periods.push(read_period(rest))
+    "break" => @schedule.breaks.push(read_dates(rest))
+    "complete" => @schedule.complete.push(read_span(rest))
+    "doubtful" => @schedule.doubtful.push(read_dates(rest))
+    "solution-lag" => {
+      lag = rest.to_int() else fail BadLine { message: "expected a count of puzzles, such as 1" }
+      @solution_lag = Number.of(lag) else fail BadLine { message: "{lag} is out of range" }
+    }
+    else => fail BadLine {
+      message: "expected paper, run, days, break, complete, doubtful or solution-lag",
+    }
+  }
+}
+
+fn read_period(text: Str) -> Period {
+  dates_at = text.find_in(ascii_set("0123456789")) else text.size
+  weekdays = days.parse_weekdays(text[..dates_at])
+    else fail BadLine { message: "expected weekdays and dates, as in `days mon-sat 1925..1939`" }
+  Period { weekdays, span: read_span(text[dates_at..]) }
+}
+
+fn read_span(text: Str) -> Span {
+  days.parse_span(text) else fail BadLine { message: "expected {days.span_forms}" }
+}
+
+fn read_dates(text: Str) -> Dates {
+  (word, rest) = first_word(text)
+  if word.lower_ascii() != "every" { return :once(read_span(text)) }
+
+  // 2000 was a leap year, so it has every day that any year does.
+  date = time.Date.parse("2000-{rest}")
+    else fail BadLine { message: "expected a month and a day, as in `every 12-25`" }
+  :yearly(date.month, date.day)
+}

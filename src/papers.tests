@@ -1,0 +1,84 @@
+import ./helpers { period, span }
+
+fn mistakes_in(text: Str) -> List<Text> {
+  _ = parse(text) catch e { return e.mistakes.map(each => "{each.line}: {each.message}") }
+  []
+}
+
+test "a paper with one run" {
+  text = """
+    # From the library's microfilm
+    paper Daily Courier
+      days mon, wed 1925-07-30 .. 1929
+      DAYS\tmon-sat 1930..1939  # It went daily.
+      break 1926-05-04..1926-05-17
+      break every 02-29
+      complete 1930
+      doubtful every 12-26
+    """
+  schedule = Schedule {
+    periods: [period("mon/wed", "1925-07-30..1929"), period("mon-sat", "1930..1939")],
+    breaks: [:once(span("1926-05-04..1926-05-17")), :yearly(2, 29)],
+    complete: [span("1930")],
+    doubtful: [:yearly(12, 26)],
+  }
+
+  expect parse(text) == [Run { paper: "Daily Courier", schedule, line: 2 }]
+}
+
+test "runs share the lines before the first of them, and no others" {
+  runs = parse("""
+    paper Courier
+    break 1926
+    run daily
+    days mon-sat 1925..1939
+    run prize
+    days sun 1930
+    solution-lag 2
+    paper Echo
+    days sat 1931
+    """)
+  expect runs.map(run => run.title()) == ["Courier (daily)", "Courier (prize)", "Echo"]
+  expect runs.map(run => run.schedule.breaks.size) == [1, 1, 0]
+  expect runs.map(run => run.schedule.periods.size) == [1, 1, 1]
+  expect runs.map(run => run.solution_lag) == [1, 2, 1]
+}
+
+test "a file from Windows is read" {
+  expect parse("\u{feff}paper Echo\r\ndays sat 1931\r\n").map(run => run.title()) == ["Echo"]
+}
+
+test "every mistake is reported with its line" {
+  text = """
+    days sat 1931
+    paper ../Echo
+    days sat
+    days 1931
+    brake 1931
+    break every 02-30
+    solution-lag -1
+    paper Courier
+    paper COURIER
+    run [a]
+    """
+  expect mistakes_in(text) == [
+    "1: expected a `paper` line first",
+    "2: expected a name with no slash, square bracket or leading dot",
+    "3: expected a date such as 1930-03-04, 1930-03, 1930 or 1930-03-04..1931",
+    "4: expected weekdays and dates, as in `days mon-sat 1925..1939`",
+    "5: expected paper, run, days, break, complete, doubtful or solution-lag",
+    "6: expected a month and a day, as in `every 12-25`",
+    "7: -1 is out of range",
+    "9: \"COURIER\" is listed twice",
+    "10: expected a name with no slash, square bracket or leading dot",
+  ]
+}
+
+test "a run needs publishing days" {
+  expect mistakes_in("paper Echo\nrun a\ndays sat 1931\nrun b")
+    == ["4: Echo (b) has no `days` line"]
+}
+
+test "no text makes it panic" (keyword: Text, rest: Text) {
+  _ = mistakes_in("paper a\n{keyword} {rest}\ndays {rest}\nbreak every {rest}")
+}
