@@ -1,0 +1,198 @@
+// Reads notes.csv, which has a row for each scan, and for each dated example that has no scan.
+import csv
+import ./days { Span, Weekdays }
+import ./evidence { Number }
+import ./mistakes { BadFile, BadLine, Mistake }
+import ./papers { Run, is_same_name }
+
+pub const file_name = "notes.csv"
+
+// What a clipping says about when the puzzle that it solves appeared.
+pub type SolutionDay = yesterday | on_weekday(Weekdays) | dated(Span)
+
+pub data Note {
+  line: Int,
+  file: Text? = none,
+  run: Size? = none,  // A position in the list of runs, or none if the note doesn't say which.
+  number: Number? = none,  // The puzzle on the clipping.
+  solution: Number? = none,  // The puzzle whose solution is on the clipping.
+  printed_with: Number? = none,  // The puzzle of that day's paper, even if it wasn't clipped.
+  date: Span? = none,
+  weekday: Weekdays? = none,
+  solution_day: SolutionDay? = none,
+}
+
+type Column = file | paper | run | number | date | weekday | solution | solution_day | comment
+
+data Row { cells: Map<Column, Text> }
+
+// Returns none for a blank cell, or one that the file has no column for.
+fn Row.get(self, column: Column) -> Str? {
+  cell = (try @cells.get(column)).trim()
+  if cell.is_empty() { none } else { cell }
+}
+
+pub fn parse(text: Str, runs: [Run]) -> List<Note> {
+  var reader = csv.reader(text, csv.guess_separator(text.cut('\n').0))
+  var notes = List<Note>(), found = List<Mistake>(), files = Set<Text>()
+  {
+    if not reader.next() { fail BadLine { message: "expected a row of column names" } }
+    columns = read_header(reader.row)
+    while reader.next() {
+      if reader.row.all(cell => cell.is_blank()) { continue }
+      {
+        note = read_note(row_of(columns, reader.row), runs, reader.line)
+        if note.file is some(file) and not files.add(file) {
+          fail BadLine { message: "{file} already has a note" }
+        }
+
+        notes.push(note)
+      } catch e {
+        found.push(Mistake { line: reader.line, message: e.message })
+      }
+    }
+  } catch e {
+    found.push(match e {
+      BadLine(bad) => Mistake { line: reader.line, message: bad.message }
+      csv.ParseError(bad) => Mistake { line: bad.line, message: "{bad.kind.message()}" }
+    })
+  }
+
+  if not found.is_empty() { fail BadFile { name: file_name, mistakes: found } }
+  notes
+}
+
+// An unknown column is refused, since a misspelled one would silently lose its evidence.
+fn read_header(cells: [Text]) -> List<Column> {
+  var columns = List<Column>()
+  for cell in cells {
+    column = Column.from_name(cell.trim().lower_ascii().replace(" ", "_")) else {
+      known = Column.all.map(each => each.name).join(", ")
+      fail BadLine { message: "\"{cell}\" isn't a column; the columns are {known}" }
+    }
+
+    if columns.has(column) {
+      fail BadLine { message: "the column {column.name} is repeated" }
+    }
+
+    columns.push(column)
+  }
+
+  if not columns.has(:file) or not columns.has(:paper) {
+    fail BadLine { message: "the columns file and paper are required" }
+  }
+
+  columns
+}
+
+// A row may leave out its last cells.
+fn row_of(columns: [Column], cells: [Text]) -> Row {
+  var row = Row { cells: Map() }
+  for index, cell in cells {
+    if columns.get(index) is some(column) {
+      row.cells[column] = cell
+    } else if not cell.is_blank() {
+      fail BadLine { message: "there are more cells than columns" }
+    }
+  }
+
+  row
+}
+
+fn read_note(row: Row, runs: [Run], line: Int) -> Note {
+  var note = Note { line, run: find_run(row, runs) }
+  if row.get(:file) is some(text) { note.file = read_file_name(text) }
+  if row.get(:number) is some(text) { note.number = read_number(text) }
+  if row.get(:date) is some(text) {
+    note.date = days.parse_span(text) else fail bad_cell(text, days.span_forms)
+  }
+
+  if row.get(:weekday) is some(text) {
+    note.weekday = days.parse_weekdays(text) else fail bad_cell(text, "a weekday")
+  }
+
+  if row.get(:solution_day) is some(text) { note.solution_day = read_solution_day(text) }
+  if note.run is some(run) {
+    note.add_solution(row.get(:solution), runs[run].solution_lag)
+  }
+
+  if note.file is none and note.printed_with is none {
+    fail BadLine {
+      message: "a row with no file needs a paper, a number, and a run if there's a choice",
+    }
+  }
+
+  note
+}
+
+// Works out the solution's number from the puzzle's, or the other way round.
+fn Note.add_solution(edit self, cell: Str?, lag: Number) {
+  @printed_with = @number
+  if cell is some(text) and not text.equals_no_case_ascii("previous") {
+    solved = read_number(text)
+    @solution = solved
+    if @number is none {
+      @printed_with = Number.of(solved + lag)
+        else fail BadLine { message: "{text} is out of range" }
+    }
+  } else if cell is not none or @solution_day is not none {
+    number = @number else fail BadLine { message: "the puzzle or its solution needs a number" }
+    @solution = Number.of(number - lag)
+      else fail BadLine { message: "No. {number} has no previous puzzle" }
+  }
+
+  (some(solved), some(own)) = (@solution, @printed_with) else return
+  if solved > own {
+    fail BadLine { message: "No. {solved} can't be solved before it has appeared" }
+  }
+
+  if @solution_day is some(:yesterday) and solved != own - 1 {
+    fail BadLine { message: "No. {solved} can't have appeared the day before No. {own}" }
+  }
+}
+
+fn find_run(row: Row, runs: [Run]) -> Size? {
+  paper = try row.get(:paper)
+  first = runs.find_where(run => is_same_name(run.paper, paper))
+    else fail bad_cell(paper, "a paper that's in {papers.file_name}")
+  name = row.get(:run) else {
+    return if runs.count(run => run.paper == runs[first].paper) == 1 { first } else { none }
+  }
+
+  runs.find_where(run => run.paper == runs[first].paper and is_same_name(run.name, name))
+    else fail bad_cell(name, "one of that paper's runs")
+}
+
+fn bad_cell(text: Str, expected: Str) -> BadLine {
+  BadLine { message: "expected {expected}, but found \"{text}\"" }
+}
+
+fn read_file_name(text: Str) -> Text {
+  path = text.trim_prefix("./")
+  if path.split('/').any(name => name is "" | "." | "..") or is_input_file(path) {
+    fail bad_cell(text, "a scan's path inside the folder")
+  }
+
+  path
+}
+
+// Case is ignored because some disks ignore it.
+pub fn is_input_file(path: Str) -> Bool {
+  path.equals_no_case_ascii(file_name) or path.equals_no_case_ascii(papers.file_name)
+}
+
+// Papers print large numbers with commas, as in 1,234.
+fn read_number(text: Str) -> Number {
+  if text.replace(",", "").parse_digits(10) is some(digits) and Number.of(digits) is some(number) {
+    if not text.has(',') or text == number.with_commas() { return number }
+  }
+
+  fail bad_cell(text, "a puzzle's number")
+}
+
+fn read_solution_day(text: Str) -> SolutionDay {
+  if text.equals_no_case_ascii("yesterday") { return :yesterday }
+  if days.parse_weekdays(text) is some(weekdays) { return :on_weekday(weekdays) }
+
+  :dated(days.parse_span(text) else fail bad_cell(text, "yesterday, a weekday or a date"))
+}

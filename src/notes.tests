@@ -1,0 +1,107 @@
+import ./helpers { span, weekdays }
+
+const papers_text = """
+  paper Echo
+  days mon-sat 1930
+  paper Courier
+  days mon-sat 1930
+  run daily
+  run prize
+  solution-lag 6
+  """
+
+const header = "file,paper,run,number,date,weekday,solution,solution_day\n"
+
+fn notes_in(text: Str) -> List<Note> { parse(text, papers.parse(papers_text)) }
+
+fn mistakes_in(text: Str) -> List<Text> {
+  _ = notes_in(text) catch e { return e.mistakes.map(each => "{each.line}: {each.message}") }
+  []
+}
+
+test "every column is read" {
+  expect notes_in(header + "./box/a.jpg, courier ,DAILY,\"1,204\",1930-03,Mon,1203,Sat") == [
+    Note {
+      line: 2,
+      file: "box/a.jpg",
+      run: 1,
+      number: 1204,
+      solution: 1203,
+      printed_with: 1204,
+      date: span("1930-03"),
+      weekday: weekdays("mon"),
+      solution_day: :on_weekday(weekdays("sat")),
+    },
+  ]
+}
+
+test "a spreadsheet's file is read, with columns in any order" {
+  notes =
+    notes_in("\u{feff}Number;Paper;File;Solution day;Comment\r\n;;;;\r\n7;Echo;;yesterday;torn\r\n")
+  expect notes
+    == [Note { line: 3, run: 0, number: 7, solution: 6, printed_with: 7, solution_day: :yesterday }]
+}
+
+test "a solution's number and its day's puzzle follow from each other" {
+  rows = "a,Echo,,,,,9\nb,Echo,,10,,,previous\nc,Courier,prize,,,,9\nd,Courier,prize,10,,,,sat\ne,Echo,,10,,,3"
+  expect notes_in(header + rows)
+      .map(note => "{note.solution else -1} in {note.printed_with else -1}")
+    == ["9 in 10", "9 in 10", "9 in 15", "4 in 10", "3 in 10"]
+}
+
+test "a run isn't guessed" {
+  expect notes_in(header + "a,Courier,,10\nb,,,10").all(note => note.run is none)
+}
+
+test "every mistake is reported with its line" {
+  rows = """
+    a,Ecko
+    b,Echo,daily
+    c,Echo,,"1,2"
+    d,Echo,,1,3/4/1930
+    e,Echo,,1,,someday
+    f,Echo,,1,,,2
+    g,Echo,,5,,,3,yesterday
+    h,Echo,,,,,,sat
+    i,Echo,,0,,,previous
+    j,Echo,,5,,,,soon
+    ../k,Echo
+    Notes.csv,Echo
+    ,Courier,,5,1930
+    l,Echo,,,,,,,extra
+    m,Echo
+    m,Echo
+    n,Echo,,99999999999999999999
+    "o,Echo
+    """
+  expect mistakes_in(header + rows) == [
+    `2: expected a paper that's in papers.txt, but found "Ecko"`,
+    `3: expected one of that paper's runs, but found "daily"`,
+    `4: expected a puzzle's number, but found "1,2"`,
+    `5: expected a date such as 1930-03-04, 1930-03, 1930 or 1930-03-04..1931, but found "3/4/1930"`,
+    `6: expected a weekday, but found "someday"`,
+    `7: No. 2 can't be solved before it has appeared`,
+    `8: No. 3 can't have appeared the day before No. 5`,
+    `9: the puzzle or its solution needs a number`,
+    `10: No. 0 has no previous puzzle`,
+    `11: expected yesterday, a weekday or a date, but found "soon"`,
+    `12: expected a scan's path inside the folder, but found "../k"`,
+    `13: expected a scan's path inside the folder, but found "Notes.csv"`,
+    `14: a row with no file needs a paper, a number, and a run if there's a choice`,
+    `15: there are more cells than columns`,
+    `17: m already has a note`,
+    `18: expected a puzzle's number, but found "99999999999999999999"`,
+    `19: a quote isn't closed`,
+  ]
+}
+
+test "the header is checked" {
+  expect mistakes_in("") == ["1: expected a row of column names"]
+  expect mistakes_in("file,number") == ["1: the columns file and paper are required"]
+  expect mistakes_in("file,paper,File") == ["1: the column file is repeated"]
+  expect mistakes_in("file,paper,wekday")[0].starts_with(`1: "wekday" isn't a column`)
+}
+
+test "no cell makes it panic" (cells: List<Text>) {
+  _ = mistakes_in(header + "a,Echo,," + cells.join(","))
+}
