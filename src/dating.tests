@@ -1,0 +1,59 @@
+const papers_text = """
+  paper Echo
+  days mon-sat 1930-03
+  paper Courier
+  run old
+  days mon-sat 1930-03-01..1930-03-15
+  run new
+  days mon-sat 1930-03-16..1930-03-31
+  """
+
+// Returns the days of the month that are left for each row, or why it has none.
+fn verdicts(rows: Str) -> Text {
+  all_runs = papers.parse(papers_text)
+  text = "file,paper,run,number,date,weekday,solution,solution_day\n" + rows.replace(" ", "\n")
+  date_all(all_runs, notes.parse(text, all_runs)).verdicts
+    .map(verdict => match verdict {
+      :dated(span) => "{days.date_of(span.first).day}-{days.date_of(span.last).day}"
+      :undated(why) => "{why.name}"
+    })
+    .join(" ")
+}
+
+// There's one publishing day to spare between these.
+const examples = ",Echo,,10,1930-03-06 ,Echo,,15,1930-03-13 "
+
+test "each kind of hint narrows a date" {
+  expect verdicts(examples + "a,Echo,,12") == "6-6 13-13 8-10"
+  expect verdicts(examples + "a,Echo,,12,,mon") == "6-6 13-13 10-10"
+  expect verdicts(examples + "a,Echo,,12,,,,sat") == "6-6 13-13 10-10"
+  expect verdicts(examples + "a,Echo,,12,,,,yesterday") == "6-6 13-13 8-8"
+  expect verdicts(examples + "a,Echo,,12,,,11,1930-03-08") == "6-6 13-13 10-10"
+  expect verdicts(examples + "a,Echo,,12 b,Echo,,15,,,12,sat") == "6-6 13-13 8-8 13-13"
+}
+
+test "Friday's solution may have appeared on Saturday or, after a skipped day, on Monday" {
+  expect verdicts(examples + "a,Echo,,12,,,,fri") == "6-6 13-13 8-10"
+}
+
+test "a solution by itself is from the day of the next puzzle" {
+  expect verdicts("a,Echo,,10,1930-03-06 b,Echo,,,,,9") == "6-6 6-6"
+}
+
+test "two scans of one puzzle share their evidence" {
+  expect verdicts(examples + "a,Echo,,12 b,Echo,,12,,sat") == "6-6 13-13 8-8 8-8"
+}
+
+test "runs are counted apart, and a conflict in one leaves the others alone" {
+  rows = "a,Courier,old,9,1930-03-14 b,Courier,old,10 c,Courier,new,9,1930-03-20 d,Courier,new,10,1930-03-19"
+  expect verdicts(rows) == "14-14 15-15 disputed disputed"
+}
+
+test "a clipping is held if what it says about a solution is in conflict" {
+  expect verdicts(examples + "a,Echo,,20,,,15,1930-03-14") == "6-6 disputed disputed"
+}
+
+test "a clipping with no number goes by its own date" {
+  expect verdicts("a,Echo,,,1930-03,sat b,Echo,,,1930-03-09 c,Echo,,,,sat d,Courier,,5")
+    == "1-29 off_calendar no_evidence no_run"
+}
