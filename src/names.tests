@@ -1,0 +1,32 @@
+import ./helpers { span }
+
+const echo = Run { paper: "Echo", line: 1 }
+
+test "a name has the date or the range, the numbers and the first path" {
+  note = Note { line: 2, file: "box 1/a.b.jpg", number: 12 }
+  expect filed_path(echo, note, span("1930-03-08")) == "Echo/1930/1930-03-08 No 12 [box 1~a.b].jpg"
+  expect filed_path(echo, Note { ..note, solution: 11 }, span("1930-03-08..1930-03-10"))
+    == "Echo/1930/1930-03-08 to 1930-03-10 No 12 with solution 11 [box 1~a.b].jpg"
+}
+
+test "a range over New Year has a folder of its own, and a run is named" {
+  note = Note { line: 2, file: "a", solution: 11 }
+  expect filed_path(Run { ..echo, name: "prize" }, note, span("1930-12-31..1931-01-01"))
+    == "Echo/1930-1931/1930-12-31 to 1931-01-01 prize solution 11 [a]"
+}
+
+test "the collector's own names aren't taken for filed ones" {
+  path = each("1930-03-08 [a].jpg", "old/copies/1930-03-08 [a].jpg", "Echo/1930/copy of [a].jpg")
+  expect tag_in(path) is none
+}
+
+test "every short path has a tag of its own, which is found in its filed name" {
+  var paths: List<Text> = [""], tags = Set<Text>()
+  for _ in 0..4 {
+    paths = paths.flat_map(path => ["a", ".", "/", "~", "%7E", "[", "]"].map(more => path + more))
+    for file in paths {
+      expect tags.add(tag_of(file))
+      expect tag_in(filed_path(echo, Note { line: 2, file }, span("1930"))) == tag_of(file)
+    }
+  }
+}
