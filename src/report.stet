@@ -1,0 +1,99 @@
+// The preview that the collector reads.
+import printf
+import ./collection { Collection }
+import ./conflicts { Conflict }
+import ./evidence { Clue }
+import ./notes
+import ./papers { Run }
+import ./plan { Hold, Scan }
+
+pub fn preview(collection: Collection) -> Text {
+  filing = collection.plan
+  var sections = folder_sections(filing.scans)
+  files = Map.of(collection.notes, note => (note.line, note.file))
+  for found in collection.conflicts {
+    sections.push(conflict_section(collection.runs[found.run], found.conflict, files))
+  }
+
+  held = filing.scans.filter_map(scan => held_line(scan))
+  if not held.is_empty() { sections.push(section("Not moved:", held)) }
+  if not filing.without_notes.is_empty() {
+    sections.push(section("Files with no note:", filing.without_notes))
+  }
+
+  moving = filing.scans.count(scan => scan.action is :move(_, _))
+  kept = filing.scans.count(scan => scan.action is :keep(_))
+  sections.push("{moving} to rename, {kept} already filed, {held.size} not moved.\n")
+  sections.join("\n")
+}
+
+// Each line is cleaned, since a file's name can have control characters that a terminal obeys.
+fn section(title: Str, lines: [Text]) -> Text {
+  var text = "{printf.replace_control_chars(title)}\n"
+  for line in lines { text.add("  {printf.replace_control_chars(line)}\n") }
+  text
+}
+
+fn folder_sections(scans: [Scan]) -> List<Text> {
+  var filed = List<(Text, read Scan)>()
+  for scan in scans {
+    if scan.action is :move(_, path) | :keep(path) { filed.push((path, scan)) }
+  }
+
+  filed.sort_by(((path, _)) => path[..])
+  var folders = Map<Text, List<Text>>()
+  for (path, scan) in filed {
+    folder = plan.folder_of(path)
+    name = path[folder.size + 1..]
+    edit lines = folders.get_or_insert(folder, [])
+    lines.push(if scan.action is :move(from, _) { "{name}  <- {from}" } else { name })
+  }
+
+  folders.map((folder, lines) => section("{folder}/", lines))
+}
+
+fn conflict_section(run: Run, conflict: Conflict, files: Map<Int, Text?>) -> Text {
+  numbers = if conflict.first == conflict.last {
+    "at No {conflict.first}"
+  } else {
+    "from No {conflict.first} to No {conflict.last}"
+  }
+
+  verdict = if conflict.clues.size == 1 {
+    "this can't be right"
+  } else {
+    "these can't all be right"
+  }
+
+  lines = conflict.clues.map(clue => {
+    scan = if files.get(clue.line) is some(some(file)) { " ({file})" } else { "" }
+    "{notes.file_name} line {clue.line}{scan}: {describe_clue(clue)}"
+  })
+
+  section("Conflict in {run.title()} {numbers}. By its calendar, {verdict}:", lines)
+}
+
+fn describe_clue(clue: Clue) -> Text {
+  match clue.fact {
+    :appeared => "there was a No {clue.number}"
+    :dated(span) => "No {clue.number} is dated {span.describe()}"
+    :on_weekday(weekdays) => "No {clue.number} appeared on a {weekdays.describe()}"
+    :day_after_previous => "No {clue.number} appeared the day after No {clue.number - 1}"
+  }
+}
+
+fn held_line(scan: Scan) -> Text? {
+  :hold(path, why) = scan.action else return none
+  "{path else scan.file}: {describe_hold(why)}"
+}
+
+fn describe_hold(why: Hold) -> Text {
+  match why {
+    :undated(undated) => undated.reason
+    :missing => "it isn't in the folder"
+    :found_twice(paths) => "it could be {paths.join(" or ")}"
+    :not_a_file => "it isn't a plain file"
+    :blocked(by) => "{by} is in the way"
+    :name_too_long => "its new name would be too long"
+  }
+}
