@@ -4,13 +4,26 @@ import io
 import system
 import ./collection { Collection }
 import ./mistakes { BadFile }
+import ./moves
 import ./report
+
+// Nothing here can write to a file, replace one or delete one.
+claim never uses files except [
+  files.read,
+  io.Folder.open_to_edit,
+  io.Folder.lock,
+  io.Folder.sync_all,
+  io.Folder.make_folders,
+  io.Folder.rename_new,
+  io.Folder.remove_folder_if_empty,
+]
 
 // Dates the crossword scans in FOLDER, from the papers.txt and notes.csv that it holds.
 data Options { command: Command }
 
 type Command =
   | preview(folder: cli.File)  // show where each scan would go, and change nothing
+  | rename(folder: cli.File)   // show the same, and then move the scans
 
 Options is cli.Cli { command as "COMMAND" }
 
@@ -33,14 +46,39 @@ fn show(found: Collection, output: Str) -> Exit {
   if found.needs_attention() { :needs_attention } else { :done }
 }
 
+// The lock keeps this from seeing another run's renames halfway through.
+fn look_at(path: Path) -> Collection {
+  folder = io.Folder.open_to_read(path)
+  _lock = folder.lock(shared: true)
+  collection.survey(folder)
+}
+
 fn preview(path: Path) -> Exit {
-  found = collection.survey(io.Folder.open_to_read(path))
+  claim never uses files except [files.read, io.Folder.lock]
+
+  found = look_at(path)
   show(found, report.preview(found))
+}
+
+fn rename(path: Path) -> Exit {
+  folder = io.Folder.open_to_edit(path)
+  _lock = folder.lock()
+  found = collection.survey(folder)
+  shown = show(found, report.preview(found))
+  if shown is :unfinished {
+    complain("nothing was renamed")
+    return shown
+  }
+
+  problems = moves.carry_out(folder, found.plan)
+  for problem in problems { complain(problem) }
+  if problems.is_empty() { show(found, "Done.\n") } else { :unfinished }
 }
 
 fn run(command: Command) -> Exit {
   match command {
     :preview(folder) => preview(folder.path())
+    :rename(folder) => rename(folder.path())
   } catch e {
     match e {
       io.Error(error) => complain(error.unquoted())

@@ -1,5 +1,8 @@
 // These tests run the real main on a simulated machine, whose collection is in the folder c.
-import server/scenarios { CommandResult, read_file, remove_file, run_command, write_file }
+import server/scenarios {
+  CommandResult, check_concurrent, main_host, read_file, remove_file, run_command, start_command,
+  write_file,
+}
 
 const header = "file,paper,number,date,weekday,solution,solution_day\n"
 
@@ -88,4 +91,97 @@ test "bad input exits with 2" with scenarios {
       == CommandResult { exit_code: 2, stderr: "clipfile: c/papers.txt: no such file or folder\n" }
     expect run_command("preview").exit_code == 2
   })
+}
+
+const filed_a = "c/Echo/1930/1930-03-06 No 10 [a].jpg"
+const filed_b = "c/Echo/1930/1930-03-08 to 1930-03-10 No 12 [box~b].jpg"
+
+test "rename does what the preview showed, and has nothing to do the second time" with scenarios {
+  with_usual_collection(() => {
+    expect run_command("rename c") == CommandResult { stdout: usual_preview + "Done.\n" }
+    expect read_file(filed_a) == "a.jpg" and read_file(filed_b) == "box/b.jpg"
+    expect read_file("c/a.jpg") is none and read_file("c/box/b.jpg") is none
+    expect run_command("rename c").stdout
+      .ends_with("0 to rename, 2 already filed, 0 not moved.\nDone.\n")
+  })
+}
+
+test "new evidence files a scan again" with scenarios {
+  with_usual_collection(() => {
+    expect run_command("rename c").exit_code == 0
+    write_file("c/notes.csv", header + usual_notes + "\n,Echo,13,,mon")
+    expect run_command("rename c").exit_code == 0
+    expect read_file("c/Echo/1930/1930-03-08 No 12 [box~b].jpg") == "box/b.jpg"
+    expect read_file(filed_b) is none
+  })
+}
+
+test "the clippings between conflicting examples stay, and the others are filed" with scenarios {
+  rows = "a.jpg,Echo,10,1930-03-06\nb.jpg,Echo,12\n,Echo,15,1930-03-10\nc.jpg,Echo,40,1930-05-01"
+  with_collection(rows, ["a.jpg", "b.jpg", "c.jpg"], () => {
+    expect run_command("rename c").exit_code == 1
+    expect read_file("c/a.jpg") == "a.jpg" and read_file("c/b.jpg") == "b.jpg"
+    expect read_file("c/Echo/1930/1930-05-01 No 40 [c].jpg") == "c.jpg"
+  })
+}
+
+test "a new scan with an old name doesn't replace the filed one" with scenarios {
+  with_usual_collection(() => {
+    expect run_command("rename c").exit_code == 0
+    write_file("c/a.jpg", "another")
+    expect run_command("rename c").exit_code == 1
+    expect read_file(filed_a) == "a.jpg" and read_file("c/a.jpg") == "another"
+  })
+}
+
+test "a scan that can't be moved is reported, and doesn't stop the rest" with scenarios {
+  with_usual_collection(() => {
+    main_host().edit_disk(disk => disk.mount("c/box"))
+    write_file("c/box/b.jpg", "box/b.jpg")
+    write_file("c/notes.csv", header + "box/b.jpg,Echo,12\na.jpg,Echo,10,1930-03-06")
+    outcome = run_command("rename c")
+    expect outcome.exit_code == 3
+    expect outcome.stderr.starts_with("clipfile: couldn't rename box/b.jpg: ")
+    expect read_file("c/box/b.jpg") == "box/b.jpg" and read_file(filed_a) == "a.jpg"
+  })
+}
+
+test "nothing is renamed if the preview can't be shown" with scenarios {
+  with_usual_collection(() => {
+    process = start_command("rename c")
+    process.close_output()
+    expect process.wait_for_exit(1m) == 3
+    expect read_file("c/a.jpg") == "a.jpg"
+  })
+}
+
+test "whatever fails, no scan is lost, and another run finishes the job" with scenarios {
+  with_usual_collection(() => {
+    simulate(() => { _ = run_command("rename c") })
+    paths = [("a.jpg", filed_a), ("box/b.jpg", filed_b)]
+    for (scan, filed) in paths {
+      expect (read_file("c/{scan}") else read_file(filed)) == scan
+
+      // A power cut can save a rename in one folder and not the other. The program never deletes a
+      // file, so it leaves that to the collector.
+      if read_file("c/{scan}") == read_file(filed) {
+        outcome = run_command("rename c")
+        expect outcome.exit_code == 1
+        expect outcome.stdout.contains(
+          "{scan}: it's in more than one place: {filed[2..]} and {scan}"
+        )
+        expect read_file("c/{scan}") == scan
+        remove_file("c/{scan}")
+      }
+    }
+
+    expect run_command("rename c").exit_code == 0
+    expect read_file(filed_a) == "a.jpg" and read_file(filed_b) == "box/b.jpg"
+  })
+}
+
+test "two commands at once act as if one ran after the other" with scenarios {
+  first = each("rename c", "preview c")
+  second = each("rename c", "preview c")
+  with_usual_collection(() => check_concurrent(first, second))
 }

@@ -22,7 +22,7 @@ pub type Action = move(from: Text, to: Text) | keep(path: Text) | hold(path: Tex
 // `file` is the path that the scan's note gives, which it had before it was first filed.
 pub data Scan { file: Text, note: Note, dates: Span?, action: Action }
 
-pub data Plan { scans: List<Scan>, without_notes: List<Text> }
+pub data Plan { scans: List<Scan>, without_notes: List<Text>, folders: List<Text> }
 
 // What's in the folder, by its path from the top.
 pub type Listing = Map<Text, FileKind>
@@ -55,7 +55,9 @@ pub fn make(runs: [Run], all_notes: [Note], verdicts: [Verdict], listing: Listin
     scans.push(Scan { file, note, dates, action })
   }
 
-  Plan { scans, without_notes }
+  folders =
+    listing.keys().filter(path => listing.get(path) is some(:folder) and not is_hidden(path))
+  Plan { scans, without_notes, folders }
 }
 
 pub fn is_hidden(path: Str) -> Bool { path.split('/').any(name => name.starts_with(".")) }

@@ -91,7 +91,7 @@ fn describe_hold(why: Hold) -> Text {
   match why {
     :undated(undated) => undated.reason
     :missing => "it isn't in the folder"
-    :found_twice(paths) => "it could be {paths.join(" or ")}"
+    :found_twice(paths) => "it's in more than one place: {paths.sorted().join(" and ")}"
     :not_a_file => "it isn't a plain file"
     :blocked(by) => "{by} is in the way"
     :name_too_long => "its new name would be too long"
