@@ -24,6 +24,7 @@ data Options { command: Command }
 type Command =
   | preview(folder: cli.File)  // show where each scan would go, and change nothing
   | rename(folder: cli.File)   // show the same, and then move the scans
+  | index(folder: cli.File)    // print a CSV table of the scans, their dates and their solutions
 
 Options is cli.Cli { command as "COMMAND" }
 
@@ -60,6 +61,13 @@ fn preview(path: Path) -> Exit {
   show(found, report.preview(found))
 }
 
+fn index(path: Path) -> Exit {
+  claim never uses files except [files.read, io.Folder.lock]
+
+  found = look_at(path)
+  show(found, report.index(found))
+}
+
 fn rename(path: Path) -> Exit {
   folder = io.Folder.open_to_edit(path)
   _lock = folder.lock()
@@ -79,6 +87,7 @@ fn run(command: Command) -> Exit {
   match command {
     :preview(folder) => preview(folder.path())
     :rename(folder) => rename(folder.path())
+    :index(folder) => index(folder.path())
   } catch e {
     match e {
       io.Error(error) => complain(error.unquoted())

@@ -185,3 +185,28 @@ test "two commands at once act as if one ran after the other" with scenarios {
   second = each("rename c", "preview c")
   with_usual_collection(() => check_concurrent(first, second))
 }
+
+test "puzzles are linked to their solutions, wherever those are" with scenarios {
+  rows = "a.jpg,Echo,10,1930-03-06\nb.jpg,Echo,,,,10,yesterday\nc.jpg,Echo\ngone.jpg,Echo,,,,10"
+  with_collection(rows, ["a.jpg", "b.jpg", "c.jpg"], () => {
+    expect run_command("index c").stdout.lines()[1]
+      == "a.jpg,Echo,,10,1930-03-06,1930-03-06,a.jpg,b.jpg"
+    expect run_command("rename c").stdout.starts_with("""
+      Echo/1930/
+        1930-03-06 No 10 [a].jpg  <- a.jpg
+            solution: Echo/1930/1930-03-07 solution 10 [b].jpg
+        1930-03-07 solution 10 [b].jpg  <- b.jpg
+
+      """)
+
+    stdout = """
+      file,paper,run,number,earliest,latest,now_at,solution_at
+      a.jpg,Echo,,10,1930-03-06,1930-03-06,Echo/1930/1930-03-06 No 10 [a].jpg,Echo/1930/1930-03-07 solution 10 [b].jpg
+      b.jpg,Echo,,,1930-03-07,1930-03-07,Echo/1930/1930-03-07 solution 10 [b].jpg,
+      c.jpg,Echo,,,,,c.jpg,
+      gone.jpg,Echo,,,1930-03-07,1930-03-07,,
+
+      """
+    expect run_command("index c") == CommandResult { exit_code: 1, stdout }
+  })
+}

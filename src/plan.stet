@@ -22,6 +22,19 @@ pub type Action = move(from: Text, to: Text) | keep(path: Text) | hold(path: Tex
 // `file` is the path that the scan's note gives, which it had before it was first filed.
 pub data Scan { file: Text, note: Note, dates: Span?, action: Action }
 
+// Where the scan is now, or none if it wasn't found in exactly one place.
+pub fn Scan.path(self) -> Text? {
+  match @action {
+    :move(path, _) | :keep(path) => path
+    :hold(path, _) => path
+  }
+}
+
+// Where the scan will be once the plan has been carried out.
+pub fn Scan.final_path(self) -> Text? {
+  if @action is :move(_, to) { to } else { @path() }
+}
+
 pub data Plan { scans: List<Scan>, without_notes: List<Text>, folders: List<Text> }
 
 // What's in the folder, by its path from the top.

@@ -1,8 +1,11 @@
-// The preview that the collector reads.
+// The preview and the index that the collector reads.
+import csv
 import printf
 import ./collection { Collection }
 import ./conflicts { Conflict }
+import ./days
 import ./evidence { Clue }
+import ./links
 import ./notes
 import ./papers { Run }
 import ./plan { Hold, Scan }
@@ -35,18 +38,21 @@ fn section(title: Str, lines: [Text]) -> Text {
 }
 
 fn folder_sections(scans: [Scan]) -> List<Text> {
-  var filed = List<(Text, read Scan)>()
-  for scan in scans {
-    if scan.action is :move(_, path) | :keep(path) { filed.push((path, scan)) }
+  var filed = List<(Text, Int)>()
+  for at, scan in scans {
+    if scan.action is :move(_, path) | :keep(path) { filed.push((path, at)) }
   }
 
-  filed.sort_by(((path, _)) => path[..])
+  solutions = links.solutions(scans)
   var folders = Map<Text, List<Text>>()
-  for (path, scan) in filed {
+  for (path, at) in filed.sorted() {
     folder = plan.folder_of(path)
     name = path[folder.size + 1..]
     edit lines = folders.get_or_insert(folder, [])
-    lines.push(if scan.action is :move(from, _) { "{name}  <- {from}" } else { name })
+    lines.push(if scans[at].action is :move(from, _) { "{name}  <- {from}" } else { name })
+    for solution in solutions[at].filter_map(other => scans[other].final_path()) {
+      lines.push("    solution: {solution}")
+    }
   }
 
   folders.map((folder, lines) => section("{folder}/", lines))
@@ -96,4 +102,27 @@ fn describe_hold(why: Hold) -> Text {
     :blocked(by) => "{by} is in the way"
     :name_too_long => "its new name would be too long"
   }
+}
+
+// A table of the scans, where they are now, and where their solutions are.
+pub fn index(collection: Collection) -> Text {
+  scans = collection.plan.scans
+  solutions = links.solutions(scans)
+  var out = csv.Writer.for_people(',', line_ending: :lf)
+  out.write_row(["file", "paper", "run", "number", "earliest", "latest", "now_at", "solution_at"])
+  for at, scan in scans {
+    run = scan.note.run.map(position => collection.runs[position])
+    out.write_row([
+      scan.file,
+      run?.paper else "",
+      run?.name else "",
+      scan.note.number.map(number => "{number}") else "",
+      scan.dates.map(dates => "{days.date_of(dates.first)}") else "",
+      scan.dates.map(dates => "{days.date_of(dates.last)}") else "",
+      scan.path() else "",
+      solutions[at].filter_map(other => scans[other].path()).join("; "),
+    ])
+  }
+
+  out.take_text()
 }
