@@ -144,7 +144,22 @@ pub fn among_examples(calendar: Calendar, clues: [Clue]) -> List<Conflict> {
 fn agree(calendar: Calendar, clues: [Clue]) -> Bool {
   proved require in_order(clues)
 
-  counting.count_forward(calendar, clues) is not none
+  // The search calls this often, and most clues only say that a puzzle appeared. Between two other
+  // clues, that's counted anyway, and only matters to a "yesterday" that comes next.
+  var telling = List<Clue>()
+  for i, clue in clues {
+    invariant in_order(telling)
+    invariant every kept in telling {
+      every later in clues[i..] { kept.number <= later.number }
+    }
+
+    is_implied = clue.fact is :appeared
+      and 0 < i < clues.size - 1
+      and clues[i + 1].fact is not :day_after_previous
+    if not is_implied { telling.push(clue) }
+  }
+
+  counting.count_forward(calendar, telling) is not none
 }
 
 // Returns the size of the shortest prefix of the clues that conflicts. It tries short ones first,

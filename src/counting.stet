@@ -70,7 +70,11 @@ pub fn count_forward(calendar: Calendar, clues: [Clue]) -> List<Int>? {
       earliest[i] = calendar.first_from(span.first)
       if earliest[i] <= at { return none }
     } else if i > 0 and too_far(calendar, clues[i - 1], earliest[i - 1], clue, at) {
-      earliest[i - 1] = at.partition_point(from => too_far(calendar, clues[i - 1], from, clue, at))
+      // The move is usually short, so this only searches as far as the clue could go.
+      from = earliest[i - 1] + 1
+      room = at - (clue.number - clues[i - 1].number) - from
+      earliest[i - 1] =
+        from + room.partition_point(step => too_far(calendar, clues[i - 1], from + step, clue, at))
       i -= 1
     } else {
       i += 1
@@ -116,8 +120,10 @@ fn count_backward(calendar: Calendar, clues: [Clue]) -> List<Int>? {
       latest[i] = calendar.last_until(span.last)
       if latest[i] >= at { return none }
     } else if has_next and too_far(calendar, clue, at, clues[i + 1], latest[i + 1]) {
+      to = latest[i + 1] - 1
+      room = to - (clues[i + 1].number - clue.number) - at
       latest[i + 1] =
-        size.partition_point(to => not too_far(calendar, clue, at, clues[i + 1], to)) - 1
+        to - room.partition_point(step => too_far(calendar, clue, at, clues[i + 1], to - step))
       i += 1
     } else {
       i -= 1
