@@ -66,9 +66,7 @@ pub fn date_all(all_runs: [Run], all_notes: [Note]) -> Dating {
     calendar = details.schedule.calendar()
     clues = all_notes.filter(note => note.run == run).flat_map(note => clues_of(note))
     dated = runs.date_run(calendar, evidence.sorted(clues))
-    found.extend(dated.conflicts
-      .sorted_by(conflict => conflict.first)
-      .map(conflict => RunConflict { run, conflict }))
+    found.extend(dated.conflicts.map(conflict => RunConflict { run, conflict }))
 
     var spans = Map<(Int, Int), Span>()
     for i, clue in dated.trusted { spans[(clue.line, clue.number)] = dated.spans[i] }

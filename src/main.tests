@@ -77,6 +77,22 @@ test "conflicts are named, and so is each scan that isn't moved" with scenarios 
   })
 }
 
+test "an example that contradicts several others is named once, ahead of them" with scenarios {
+  rows = ",Echo,10,1930-03-06\n,Echo,15,1930-03-13\n,Echo,20,1930-01-20\n,Echo,30,1930-04-01"
+  stdout = """
+    Conflict in Echo from No 10 to No 20. By its calendar, the first of these contradicts each of the others:
+      notes.csv line 4: No 20 is dated 1930-01-20
+      notes.csv line 2: No 10 is dated 1930-03-06
+      notes.csv line 3: No 15 is dated 1930-03-13
+
+    0 to rename, 0 already filed, 0 not moved.
+
+    """
+  with_collection(rows, [], () => {
+    expect run_command("preview c") == CommandResult { exit_code: 1, stdout }
+  })
+}
+
 test "bad input exits with 2" with scenarios {
   with_collection("a.jpg,Echo,ten\nb.jpg,Echo,1,,noday", [], () => {
     stderr = """

@@ -14,8 +14,10 @@ pub fn preview(collection: Collection) -> Text {
   filing = collection.plan
   var sections = folder_sections(filing.scans)
   files = Map.of(collection.notes, note => (note.line, note.file))
-  for found in collection.conflicts {
-    sections.push(conflict_section(collection.runs[found.run], found.conflict, files))
+  for position, run in collection.runs {
+    in_run =
+      collection.conflicts.filter(found => found.run == position).map(found => found.conflict)
+    for group in grouped(in_run) { sections.push(conflict_section(run, group, files)) }
   }
 
   held = filing.scans.filter_map(scan => held_line(scan))
@@ -58,14 +60,55 @@ fn folder_sections(scans: [Scan]) -> List<Text> {
   folders.map((folder, lines) => section("{folder}/", lines))
 }
 
-fn conflict_section(run: Run, conflict: Conflict, files: Map<Int, Text?>) -> Text {
+// One conflict, or several pairs merged into one because they share the clue that's listed first.
+data Group { conflict: Conflict, is_merged: Bool = false }
+
+// One mistyped date can contradict every other example, and is easiest to spot at the head of them.
+fn grouped(conflicts: [Conflict]) -> List<Group> {
+  var mentions = Map<Clue, Int>()
+  for conflict in conflicts {
+    for clue in conflict.clues { mentions.increment(clue) }
+  }
+
+  var groups = List<Group>(), pairs = Map<Clue, List<Conflict>>()
+  for conflict in conflicts {
+    if conflict.clues is [a, b] {
+      shared = if mentions[b] > mentions[a] { b } else { a }
+      pairs.get_or_insert(shared, []).push(conflict)
+    } else {
+      groups.push(Group { conflict })
+    }
+  }
+
+  for shared, its_pairs in pairs { groups.push(merged(shared, its_pairs)) }
+  groups.sorted_by(group => group.conflict.first)
+}
+
+fn merged(shared: Clue, pairs: [Conflict]) -> Group {
+  var conflict = copy pairs[0]
+  if pairs.size == 1 { return Group { conflict } }
+
+  conflict.clues = [shared]
+  for pair in pairs.sorted_by(each => (each.first, each.last)) {
+    conflict.first = min(conflict.first, pair.first)
+    conflict.last = max(conflict.last, pair.last)
+    conflict.clues.extend(pair.clues.filter(clue => clue != shared))
+  }
+
+  Group { conflict, is_merged: true }
+}
+
+fn conflict_section(run: Run, group: Group, files: Map<Int, Text?>) -> Text {
+  conflict = group.conflict
   numbers = if conflict.first == conflict.last {
     "at No {conflict.first}"
   } else {
     "from No {conflict.first} to No {conflict.last}"
   }
 
-  verdict = if conflict.clues.size == 1 {
+  verdict = if group.is_merged {
+    "the first of these contradicts each of the others"
+  } else if conflict.clues.size == 1 {
     "this can't be right"
   } else {
     "these can't all be right"
