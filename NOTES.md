@@ -18,3 +18,27 @@
 4. No scan is ever lost or overwritten, even if the program is stopped halfway.
 5. A preview changes nothing, and renaming does just what the preview showed.
 6. A puzzle is only linked to a solution of the same paper, run and number.
+
+## Other rules that a user would notice
+- Each puzzle has a day to itself, and a run skips no numbers. A paper that skipped or repeated one
+  needs a new `run` from there.
+- The ends of a calendar are evidence too. With an example on only one side, a range runs to the
+  calendar's end, and a number that doesn't fit before it is a conflict.
+- A range that passes New Year goes in a folder such as `1930-1931`.
+- Examples conflict if there are too few publishing days between them, or too many where the
+  calendar is complete, whether or not they're neighbors. Their own scans stay put too.
+- Hints can conflict as well. Then a set of clues with none to spare is named, and the clippings
+  from its lowest number to its highest stay put. So does any scan whose note is named.
+- A scan that was filed and is then caught in a conflict keeps the name that it has.
+- `solution_day` with no `solution` is about the previous solution. "Saturday's solution" only says
+  that the puzzle appeared on a Saturday, and not which one.
+- A clipping with only a solution is dated as the puzzle that it was printed with, by
+  `solution-lag`. One with no number at all goes by its own date and weekday.
+- A mistake in either file, even an unknown column, stops everything, since the lost evidence could
+  hide a conflict.
+- Names of papers and runs match in any case, and file names have to match exactly.
+- A scan that's found under two names isn't moved, and the collector has to remove one or give it
+  a name of its own. A new scan with an old name causes that, and so can a power cut in a rename.
+- Links aren't followed or moved, and hidden folders aren't searched.
+- A folder of a paper or a year is removed when its last scan moves on. The folders that the scans
+  first came from are kept.

@@ -26,6 +26,9 @@ pub fn Calendar.add(edit self, issue: Issue) {
 // Counts the issues that surely had a puzzle, after one position and before another.
 pub fn Calendar.sure_between(self, after: Int, before: Int) -> Int {
   require -1 <= after and before <= @issues.size
+  claim if after < before {
+    result == @issues[after + 1..before].count(issue => issue.is_sure)
+  }
 
   if before <= after { 0 } else { @sure_before[before] - @sure_before[after + 1] }
 }
