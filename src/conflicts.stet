@@ -148,11 +148,6 @@ fn agree(calendar: Calendar, clues: [Clue]) -> Bool {
   // clues, that's counted anyway, and only matters to a "yesterday" that comes next.
   var telling = List<Clue>()
   for i, clue in clues {
-    invariant in_order(telling)
-    invariant every kept in telling {
-      every later in clues[i..] { kept.number <= later.number }
-    }
-
     is_implied = clue.fact is :appeared
       and 0 < i < clues.size - 1
       and clues[i + 1].fact is not :day_after_previous

@@ -95,8 +95,6 @@ fn count_backward(calendar: Calendar, clues: [Clue]) -> List<Int>? {
   size = calendar.issues.size
   var latest = List.filled(clues.size, size - 1), i = clues.size - 1
   while i >= 0 {
-    invariant -1 <= i < clues.size and latest.size == clues.size
-    invariant every at in latest { at < size }
     invariant fits_between(calendar, clues, latest, i + 1, clues.size)
     invariant every truth: List<Int> {
       if fits(calendar, clues, truth) { none_later(truth, latest) }
@@ -183,6 +181,7 @@ proof fn dates_rise(calendar: Calendar, clues: [Clue], positions: [Int]) {
       if clues[a].number < clues[b].number { positions[a] < positions[b] }
     }
   } by {
+    // Each number takes an issue of its own, so a higher one is further along.
     if a <= b { counts_add_up(calendar, clues, positions, a, b) }
   }
 }

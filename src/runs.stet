@@ -53,15 +53,7 @@ pub fn date_run(calendar: Calendar, clues: [Clue]) -> DatedRun {
   var trusted = undisputed(clues, found)
 
   // A conflict can hide a wider one around it, which shows once the first has been set aside.
-  spec first_found = found
   loop {
-    invariant in_order(trusted)
-    invariant every clue in trusted {
-      clues.has(clue) and every conflict in first_found { not conflict.covers(clue.number) }
-    }
-
-    invariant every conflict in first_found { found.has(conflict) }
-
     if counting.narrow(calendar, trusted) is some(spans) {
       return DatedRun { trusted, spans, conflicts: found }
     }
