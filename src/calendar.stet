@@ -35,11 +35,17 @@ pub fn Calendar.sure_between(self, after: Int, before: Int) -> Int {
 
 // Returns the position of the first issue on or after this day, or the size if there's none.
 pub fn Calendar.first_from(self, day: Day) -> Int {
+  claim 0 <= result <= @issues.size
+  claim every at, issue in @issues { (at >= result) == (issue.day >= day) }
+
   @issues.partition_point(issue => issue.day < day)
 }
 
 // Returns the position of the last issue on or before this day, or -1 if there's none.
 pub fn Calendar.last_until(self, day: Day) -> Int {
+  claim -1 <= result < @issues.size
+  claim every at, issue in @issues { (at <= result) == (issue.day <= day) }
+
   @issues.partition_point(issue => issue.day <= day) - 1
 }
 
@@ -66,20 +72,70 @@ pub data Schedule {
   doubtful: List<Dates> = [],  // ...except perhaps on these days.
 }
 
+spec fn is_among(day: Day, listed: [Dates]) -> Bool {
+  any dates in listed {
+    match dates {
+      :once(span) => span.first <= day <= span.last
+      :yearly(month, day_of_month) => {
+        days.date_of(day).month == month and days.date_of(day).day == day_of_month
+      }
+    }
+  }
+}
+
+spec fn is_publishing_day(schedule: Schedule, day: Day) -> Bool {
+  not is_among(day, schedule.breaks) and any period in schedule.periods {
+    period.span.first <= day <= period.span.last and days.falls_on(day, period.weekdays)
+  }
+}
+
+spec fn is_sure_day(schedule: Schedule, day: Day) -> Bool {
+  not is_among(day, schedule.doubtful)
+    and any span in schedule.complete { span.first <= day <= span.last }
+}
+
+// The calendar has just the days that the schedule allows, with just the sure ones marked.
+pub spec fn is_calendar_of(schedule: Schedule, calendar: Calendar) -> Bool {
+  (every issue in calendar.issues {
+    is_publishing_day(schedule, issue.day) and issue.is_sure == is_sure_day(schedule, issue.day)
+  })
+    and every day: Day {
+      if is_publishing_day(schedule, day) {
+        any issue in calendar.issues { issue.day == day }
+      }
+    }
+}
+
 fn Schedule.may_publish(self, day: Day) -> Bool {
+  claim result == is_publishing_day(self, day)
+
   @periods.any(period => period.span.has(day) and period.weekdays.has(day))
     and not @breaks.any(dates => dates.has(day))
 }
 
 fn Schedule.is_sure_of(self, day: Day) -> Bool {
+  claim result == is_sure_day(self, day)
+
   @complete.any(span => span.has(day)) and not @doubtful.any(dates => dates.has(day))
 }
 
 pub fn Schedule.calendar(self) -> Calendar {
+  claim is_calendar_of(self, result)
+
   var calendar = Calendar.new()
   first = @periods.map(period => period.span.first).min() else return calendar
   last = @periods.map(period => period.span.last).max() else return calendar
-  for day in first..=last {
+  for day in first..last + 1 {
+    invariant every issue in calendar.issues {
+      is_publishing_day(self, issue.day) and issue.is_sure == is_sure_day(self, issue.day)
+    }
+
+    invariant every earlier: Day {
+      if earlier < day and is_publishing_day(self, earlier) {
+        any issue in calendar.issues { issue.day == earlier }
+      }
+    }
+
     if @may_publish(day) { calendar.add(Issue { day, is_sure: @is_sure_of(day) }) }
   }
 

@@ -47,7 +47,13 @@ const weekday_names: [Str; 7] = [
 // A set of weekdays, with Monday first.
 pub data Weekdays { included: [Bool; 7] }
 
+pub spec fn falls_on(day: Day, weekdays: Weekdays) -> Bool {
+  weekdays.included[date_of(day).weekday() - 1]
+}
+
 pub fn Weekdays.has(self, day: Day) -> Bool {
+  claim result == falls_on(day, self)
+
   @included[(day + 3).floor_mod(7)]  // Day 0 was a Thursday.
 }
 
