@@ -145,12 +145,10 @@ fn agree(calendar: Calendar, clues: [Clue]) -> Bool {
   proved require in_order(clues)
 
   // The search calls this often, and most clues only say that a puzzle appeared. Between two other
-  // clues, that's counted anyway, and only matters to a "yesterday" that comes next.
+  // clues, that's counted anyway.
   var telling = List<Clue>()
   for i, clue in clues {
-    is_implied = clue.fact is :appeared
-      and 0 < i < clues.size - 1
-      and clues[i + 1].fact is not :day_after_previous
+    is_implied = clue.fact is :appeared and 0 < i < clues.size - 1
     if not is_implied { telling.push(clue) }
   }
 

@@ -31,9 +31,10 @@ spec fn fits_between(
 // Whether there's too much room between two positions for these clues' puzzles to be at them.
 fn too_far(calendar: Calendar, earlier: Clue, from: Int, later: Clue, to: Int) -> Bool {
   gap = later.number - earlier.number
-  if gap == 0 or (gap == 1 and later.fact is :day_after_previous) { return to - from > gap }
+  back = if gap > 0 and later.fact is :day_after_previous { 1 } else { 0 }
+  if gap == back { return to - from > gap }
 
-  calendar.sure_between(from, to) >= gap
+  calendar.sure_between(from, to - back) >= gap - back
 }
 
 // Returns the earliest position of each clue's puzzle, or none if the clues can't all be true.

@@ -1,11 +1,11 @@
-import ./calendar { Issue }
+import ./calendar { Issue, Schedule }
 import ./evidence { Fact }
-import ./helpers { appeared, dated, march, on_weekday, weekdays }
+import ./helpers { appeared, dated, march, on_weekday, period, span, weekdays }
 
 // Returns the days of the month that are left for each clue.
 fn narrowed(calendar: Calendar, clues: [Clue]) -> Text? {
   spans = try narrow(calendar, clues)
-  spans.map(span => "{days.date_of(span.first).day}-{days.date_of(span.last).day}").join(" ")
+  spans.map(range => "{days.date_of(range.first).day}-{days.date_of(range.last).day}").join(" ")
 }
 
 test "counts that agree give an exact date" {
@@ -34,6 +34,18 @@ test "yesterday's solution rules out a Monday, and a skipped day" {
   yesterday = Clue { number: 12, fact: :day_after_previous, line: 1 }
   clues = [dated(10, "1930-03-06"), appeared(11), yesterday, dated(15, "1930-03-13")]
   expect narrowed(march(), clues) == "6-6 7-7 8-8 13-13"
+}
+
+test "yesterday counts in full when no other clue is about the previous puzzle" {
+  calendar = Schedule {
+    periods: [period("mon-sat", "1930-03")],
+    complete: [span("1930")],
+    doubtful: [:once(span("1930-03-05"))],
+  }.calendar()
+
+  // No 11 was on the 4th, so No 12 can't have waited until the 6th.
+  yesterday = Clue { number: 12, fact: :day_after_previous, line: 1 }
+  expect narrowed(calendar, [dated(10, "1930-03-03"), yesterday]) == "3-3 5-5"
 }
 
 test "the highest number doesn't overflow the count" {
@@ -85,6 +97,7 @@ fn histories(kinds: [DayKind]) -> List<List<Int>> {
 test "the ranges are those found by trying every history" (
   kinds: [DayKind; 11],
   hints: [(Small, Hint); 3],
+  mentions_previous: Bool,
 ) {
   var calendar = Calendar.new(), clues = List<Clue>()
   for day, kind in kinds {
@@ -93,7 +106,7 @@ test "the ranges are those found by trying every history" (
 
   for (step, hint) in hints {
     clues.push(Clue { number: 10 + step, fact: fact_for(hint), line: 1 })
-    if hint is :yesterday { clues.push(appeared(9 + step)) }
+    if hint is :yesterday and mentions_previous { clues.push(appeared(9 + step)) }
   }
 
   clues = evidence.sorted(clues)
@@ -108,8 +121,8 @@ test "the ranges are those found by trying every history" (
 
   spans = narrow(calendar, clues)
   expect (spans is none) == possible.is_empty()
-  for i, span in spans else [] {
-    expect possible.map(dates => dates[i]).min() == span.first
-    expect possible.map(dates => dates[i]).max() == span.last
+  for i, range in spans else [] {
+    expect possible.map(dates => dates[i]).min() == range.first
+    expect possible.map(dates => dates[i]).max() == range.last
   }
 }

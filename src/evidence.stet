@@ -33,14 +33,24 @@ pub fn allows(calendar: Calendar, clue: Clue, at: Int) -> Bool {
   }
 }
 
-// Whether two clues' puzzles could be at these positions. Each number between them needs an issue
-// of its own, and each sure issue between them needs a number.
-pub spec fn can_follow(calendar: Calendar, earlier: Clue, from: Int, later: Clue, to: Int) -> Bool {
-  gap = later.number - earlier.number
+// Whether puzzles whose numbers are `gap` apart could be at these positions. Each number between
+// them needs an issue of its own, and each sure issue between them needs a number.
+pub spec fn can_reach(calendar: Calendar, from: Int, to: Int, gap: Int) -> Bool {
   if not (0 <= from <= to < calendar.issues.size) { return false }
-  if gap == 0 or (gap == 1 and later.fact is :day_after_previous) { return to - from == gap }
+  if gap == 0 { return from == to }
 
   to - from >= gap and calendar.sure_between(from, to) < gap
+}
+
+// Whether two clues' puzzles could be at these positions. A "yesterday" also places the puzzle
+// before its own, in the issue before.
+pub spec fn can_follow(calendar: Calendar, earlier: Clue, from: Int, later: Clue, to: Int) -> Bool {
+  gap = later.number - earlier.number
+  if gap > 0 and later.fact is :day_after_previous {
+    return can_reach(calendar, from, to - 1, gap - 1)
+  }
+
+  can_reach(calendar, from, to, gap)
 }
 
 // Whether this choice of an issue for each clue agrees with all the evidence.
