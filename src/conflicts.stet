@@ -152,7 +152,7 @@ fn agree(calendar: Calendar, clues: [Clue]) -> Bool {
     if not is_implied { telling.push(clue) }
   }
 
-  counting.count_forward(calendar, telling) is not none
+  counting.is_consistent(calendar, telling)
 }
 
 // Returns the size of the shortest prefix of the clues that conflicts. It tries short ones first,
@@ -177,7 +177,7 @@ fn culprits(calendar: Calendar, clues: [Clue]) -> List<Clue> {
   loop {
     invariant 0 <= untried <= clues.size and in_order(needed)
     invariant every clue in needed {
-      every other in clues[..untried] { other.number <= clue.number }
+      every other in clues[..untried] { evidence.comes_before(other, clue) }
     }
 
     enough = untried.partition_point(size => agree(calendar, clues[..size] + needed[..]))

@@ -6,6 +6,7 @@
 import ./calendar { Calendar }
 import ./days { Span }
 import ./evidence { Clue, allows, can_follow, contradict, fits, in_order }
+import ./histories { History, can_all_be_true, explains, history_of, is_range_of, positions_in }
 
 spec fn none_later(these: [Int], those: [Int]) -> Bool {
   these.size == those.size and every i in 0..these.size { these[i] <= those[i] }
@@ -38,7 +39,7 @@ fn too_far(calendar: Calendar, earlier: Clue, from: Int, later: Clue, to: Int) -
 }
 
 // Returns the earliest position of each clue's puzzle, or none if the clues can't all be true.
-pub fn count_forward(calendar: Calendar, clues: [Clue]) -> List<Int>? {
+fn count_forward(calendar: Calendar, clues: [Clue]) -> List<Int>? {
   proved require in_order(clues)
   claim if result is some(found) { fits(calendar, clues, found) }
   claim every truth: List<Int> {
@@ -83,6 +84,25 @@ pub fn count_forward(calendar: Calendar, clues: [Clue]) -> List<Int>? {
   }
 
   earliest
+}
+
+// Whether the clues can all be true. This only has to count one way.
+pub fn is_consistent(calendar: Calendar, clues: [Clue]) -> Bool {
+  proved require in_order(clues)
+  claim result == can_all_be_true(calendar, clues)
+
+  found = count_forward(calendar, clues)
+  prove if found is some(positions) {
+    explains(calendar, history_of(calendar, clues, positions), clues)
+  }
+
+  prove every history: History {
+    if explains(calendar, history, clues) { found is not none }
+  } by {
+    prove fits(calendar, clues, positions_in(calendar, history, clues))
+  }
+
+  found is not none
 }
 
 // Returns the latest position of each clue's puzzle, or none if the clues can't all be true.
@@ -196,12 +216,45 @@ proof fn every_pair_agrees(calendar: Calendar, clues: [Clue], positions: [Int]) 
   }
 }
 
+proof fn ends_make_a_range(
+  calendar: Calendar,
+  clues: [Clue],
+  earliest: [Int],
+  latest: [Int],
+  i: Int,
+  span: Span,
+) {
+  require in_order(clues), fits(calendar, clues, earliest), fits(calendar, clues, latest)
+  require every truth: List<Int> {
+    if fits(calendar, clues, truth) { none_later(earliest, truth) and none_later(truth, latest) }
+  }
+
+  require 0 <= i < clues.size
+  require span.first == calendar.issues[earliest[i]].day,
+    span.last == calendar.issues[latest[i]].day
+  claim is_range_of(calendar, clues, clues[i].number, span)
+
+  number = clues[i].number
+  prove histories.day_in(calendar, history_of(calendar, clues, earliest), number) == span.first
+  prove histories.day_in(calendar, history_of(calendar, clues, latest), number) == span.last
+  prove every history: History {
+    if explains(calendar, history, clues) { earliest[i] <= history.at(number) <= latest[i] }
+  } by {
+    prove fits(calendar, clues, positions_in(calendar, history, clues))
+  }
+}
+
 // Returns the range of dates that's left for each clue's puzzle, or none if the clues conflict.
 pub fn narrow(calendar: Calendar, clues: [Clue]) -> List<Span>? {
   proved require in_order(clues)
 
   claim if result is none {
     every truth: List<Int> { not fits(calendar, clues, truth) }
+  }
+
+  claim (result is not none) == can_all_be_true(calendar, clues)
+  claim if result is some(spans) {
+    every i in 0..clues.size { is_range_of(calendar, clues, clues[i].number, spans[i]) }
   }
 
   claim if result is some(spans) { are_ranges_of(calendar, clues, spans) }
@@ -212,13 +265,28 @@ pub fn narrow(calendar: Calendar, clues: [Clue]) -> List<Span>? {
     }
   }
 
+  prove every history: History {
+    if explains(calendar, history, clues) {
+      any truth: List<Int> { fits(calendar, clues, truth) }
+    }
+  } by {
+    prove fits(calendar, clues, positions_in(calendar, history, clues))
+  }
+
   earliest = try count_forward(calendar, clues)
   latest = try count_backward(calendar, clues)
   proof dates_rise(calendar, clues, earliest)
   proof dates_rise(calendar, clues, latest)
   proof every_pair_agrees(calendar, clues, earliest)
-  List.filled_by(clues.size, i => Span {
+  spans = List.filled_by(clues.size, i => Span {
     first: calendar.issues[earliest[i]].day,
     last: calendar.issues[latest[i]].day,
   })
+
+  prove explains(calendar, history_of(calendar, clues, earliest), clues)
+  prove every i in 0..clues.size { is_range_of(calendar, clues, clues[i].number, spans[i]) } by {
+    ends_make_a_range(calendar, clues, earliest, latest, i, spans[i])
+  }
+
+  spans
 }

@@ -14,9 +14,17 @@ pub type Fact =
 // One fact about one puzzle, and the line of the notes that it came from.
 pub data Clue { number: Number, fact: Fact, line: Int }
 
+// The numbers rise, and a "yesterday" comes first among its number's clues, so that it's next to a
+// clue about an earlier puzzle.
+pub spec fn comes_before(a: Clue, b: Clue) -> Bool {
+  if a.number != b.number { return a.number < b.number }
+
+  a.fact is :day_after_previous or b.fact is not :day_after_previous
+}
+
 pub spec fn in_order(clues: [Clue]) -> Bool {
   every a in 0..clues.size {
-    every b in a..clues.size { clues[a].number <= clues[b].number }
+    every b in a..clues.size { comes_before(clues[a], clues[b]) }
   }
 }
 
@@ -53,7 +61,8 @@ pub spec fn can_follow(calendar: Calendar, earlier: Clue, from: Int, later: Clue
   can_reach(calendar, from, to, gap)
 }
 
-// Whether this choice of an issue for each clue agrees with all the evidence.
+// Whether this choice of an issue for each clue agrees with all the evidence. It only compares
+// neighbors, and histories.stet proves that that's enough for clues that are in order.
 pub spec fn fits(calendar: Calendar, clues: [Clue], positions: [Int]) -> Bool {
   positions.size == clues.size
     and (every i in 0..clues.size { allows(calendar, clues[i], positions[i]) })
@@ -81,8 +90,6 @@ pub spec fn contradict(calendar: Calendar, earlier: Clue, later: Clue) -> Bool {
     }
 }
 
-// Puts clues in order of their numbers. A "yesterday" comes first among its number's clues, so that
-// it's next to a clue about the puzzle that it refers to.
 pub fn sorted(clues: [Clue]) -> List<Clue> {
   claim in_order(result) and is_permutation(result, clues)
 

@@ -1,0 +1,104 @@
+// What the clues mean, in terms of what the paper may really have printed. None of this runs.
+//
+// Nothing here depends on the order of the clues, or on how they're counted. The lemmas show that
+// the counting's `fits` says the same.
+part proofs/histories
+
+import ./calendar { Calendar }
+import ./days { Day, Span }
+import ./evidence { Clue, can_reach, fits, in_order }
+
+// A stretch of a run: puzzle `first + k` appeared in the issue at position `printed[k]`.
+pub spec data History { first: Int, printed: [Int] }
+
+pub spec fn History.has(self, number: Int) -> Bool { @first <= number < @first + @printed.size }
+
+// Returns the position of a puzzle's issue, or -1 if it isn't in this stretch.
+pub spec fn History.at(self, number: Int) -> Int {
+  if @has(number) { @printed[number - @first] } else { -1 }
+}
+
+// Each puzzle comes in a later issue than the last one, and no sure issue goes without a puzzle.
+pub spec fn could_happen(calendar: Calendar, printed: [Int]) -> Bool {
+  (every at in printed { 0 <= at < calendar.issues.size }) and every k in 1..printed.size {
+    printed[k - 1] < printed[k] and calendar.sure_between(printed[k - 1], printed[k]) == 0
+  }
+}
+
+pub spec fn day_in(calendar: Calendar, history: History, number: Int) -> Day? {
+  at = history.at(number)
+  if 0 <= at < calendar.issues.size { calendar.issues[at].day } else { none }
+}
+
+pub spec fn is_true(calendar: Calendar, history: History, clue: Clue) -> Bool {
+  day = day_in(calendar, history, clue.number) else return false
+  match clue.fact {
+    :appeared => true
+    :dated(span) => span.first <= day <= span.last
+    :on_weekday(weekdays) => days.falls_on(day, weekdays)
+    :day_after_previous => {
+      day_in(calendar, history, clue.number - 1) is some(before) and before + 1 == day
+    }
+  }
+}
+
+pub spec fn explains(calendar: Calendar, history: History, clues: [Clue]) -> Bool {
+  could_happen(calendar, history.printed)
+    and every clue in clues { is_true(calendar, history, clue) }
+}
+
+pub spec fn can_all_be_true(calendar: Calendar, clues: [Clue]) -> Bool {
+  any history: History { explains(calendar, history, clues) }
+}
+
+// The span has this puzzle's date in every history that explains the clues, and each of its ends is
+// that date in one of them. So it's a single day exactly when the evidence leaves only one.
+pub spec fn is_range_of(calendar: Calendar, clues: [Clue], number: Int, span: Span) -> Bool {
+  could_be_on(calendar, clues, number, span.first)
+    and could_be_on(calendar, clues, number, span.last)
+    and every history: History {
+      if explains(calendar, history, clues) {
+        day_in(calendar, history, number) is some(day) and span.first <= day <= span.last
+      }
+    }
+}
+
+pub spec fn could_be_on(calendar: Calendar, clues: [Clue], number: Int, day: Day) -> Bool {
+  any history: History {
+    explains(calendar, history, clues) and day_in(calendar, history, number) == day
+  }
+}
+
+// The positions that a history gives to the clues fit them.
+pub spec fn positions_in(calendar: Calendar, history: History, clues: [Clue]) -> [Int] {
+  opaque
+
+  require in_order(clues), explains(calendar, history, clues)
+  claim fits(calendar, clues, result)
+  claim every i in 0..clues.size { result[i] == history.at(clues[i].number) }
+
+  positions = clues.map(clue => history.at(clue.number))
+  prove every i in 0..clues.size { evidence.allows(calendar, clues[i], positions[i]) } by {
+    clue_is_allowed(calendar, history, clues[i])
+  }
+
+  prove every i in 1..clues.size {
+    evidence.can_follow(calendar, clues[i - 1], positions[i - 1], clues[i], positions[i])
+  } by {
+    clues_follow(calendar, history, clues[i - 1], clues[i])
+  }
+
+  positions
+}
+
+// Positions that fit the clues are those of a whole history, with an issue for each number between.
+pub spec fn history_of(calendar: Calendar, clues: [Clue], positions: [Int]) -> History {
+  opaque
+
+  require in_order(clues), fits(calendar, clues, positions)
+  claim explains(calendar, result, clues)
+  claim every i in 0..clues.size { result.at(clues[i].number) == positions[i] }
+
+  if clues.is_empty() { return History { first: 0, printed: [] } }
+  history_until(calendar, clues, positions, clues.size - 1)
+}
