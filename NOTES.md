@@ -27,6 +27,8 @@
 - A range that passes New Year goes in a folder such as `1930-1931`.
 - Examples conflict if there are too few publishing days between them, or too many where the
   calendar is complete, whether or not they're neighbors. Their own scans stay put too.
+- An example on a day without a puzzle is a conflict by itself. It only conflicts with another
+  example if their dates are in the wrong order, or the numbers between them don't fit.
 - Hints can conflict as well. Then a set of clues with none to spare is named, and the clippings
   from its lowest number to its highest stay put. So does any scan whose note is named.
 - A scan that was filed and is then caught in a conflict keeps the name that it has.

@@ -1,6 +1,7 @@
 // Finds the clues that can't all be true.
-import ./calendar { Calendar }
+import ./calendar { Calendar, Issue }
 import ./counting
+import ./days { Span }
 import ./evidence { Clue, Number, allows, can_follow, contradict, in_order }
 
 // Clues that contradict each other or the calendar, and the numbers that they put in doubt.
@@ -17,11 +18,14 @@ pub spec fn is_covered(found: [Conflict], low: Number, high: Number) -> Bool {
 }
 
 // A dated example, with the positions of the first and last issue that its date allows.
-data Example { clue: Clue, first: Int, last: Int }
+data Example { clue: Clue, span: Span, first: Int, last: Int }
+
+fn Example.has_issue(self) -> Bool { @first <= @last }
 
 spec fn is_placed(calendar: Calendar, example: Example) -> Bool {
-  :dated(span) = example.clue.fact else return false
-  0 <= example.first <= calendar.issues.size
+  span = example.span
+  example.clue.fact == :dated(span)
+    and 0 <= example.first <= calendar.issues.size
     and -1 <= example.last < calendar.issues.size
     and every at in 0..calendar.issues.size {
       (at >= example.first) == (calendar.issues[at].day >= span.first)
@@ -34,7 +38,12 @@ fn example_of(calendar: Calendar, clue: Clue) -> Example? {
   claim if result is some(example) { example.clue == clue and is_placed(calendar, example) }
 
   :dated(span) = clue.fact else return none
-  Example { clue, first: calendar.first_from(span.first), last: calendar.last_until(span.last) }
+  Example {
+    clue,
+    span,
+    first: calendar.first_from(span.first),
+    last: calendar.last_until(span.last),
+  }
 }
 
 fn examples_in(calendar: Calendar, clues: [Clue]) -> List<Example> {
@@ -56,24 +65,76 @@ fn examples_in(calendar: Calendar, clues: [Clue]) -> List<Example> {
 // Whether there are too few or too many issues between two examples.
 fn clash(calendar: Calendar, earlier: Example, later: Example) -> Bool {
   gap = later.clue.number - earlier.clue.number
-  if earlier.first + gap > later.last { return true }
-  if gap == 0 { return later.first > earlier.last }
+  if gap == 0 {
+    if earlier.has_issue() and later.has_issue() {
+      return earlier.last < later.first or later.last < earlier.first
+    }
 
-  calendar.sure_between(earlier.last, later.first) >= gap
+    return earlier.span.last < later.span.first or later.span.last < earlier.span.first
+  }
+
+  issues = later.last - earlier.first + 1
+  if issues > gap {
+    return calendar.sure_between(earlier.last, later.first) >= gap
+  }
+
+  // An example that falls on no issue doesn't take one from the numbers between.
+  issues < gap - 1 + Int(earlier.has_issue()) + Int(later.has_issue())
+    or later.span.last <= earlier.span.first
+    or calendar.sure_between(earlier.last, later.first) >= gap
+}
+
+proof fn counts_by_position(issues: [Issue], low: Int, high: Int, first: Int, end: Int) {
+  require 0 <= first <= issues.size, 0 <= end <= issues.size
+  require every at, issue in issues { (first <= at < end) == (low <= issue.day <= high) }
+  claim issues.count(issue => low <= issue.day <= high) == max(end - first, 0)
 }
 
 proof fn contradictions_clash(calendar: Calendar, earlier: Example, later: Example) {
   require is_placed(calendar, earlier), is_placed(calendar, later)
-  require earlier.clue.number <= later.clue.number, contradict(calendar, earlier.clue, later.clue)
-  claim clash(calendar, earlier, later)
+  require earlier.clue.number <= later.clue.number
+  claim clash(calendar, earlier, later) == contradict(calendar, earlier.clue, later.clue)
 
-  // Otherwise the examples could be at these positions.
   gap = later.clue.number - earlier.clue.number
-  from = min(earlier.last, later.last - gap)
-  to = max(later.first, from + gap)
-  prove not (allows(calendar, earlier.clue, from)
-    and allows(calendar, later.clue, to)
-    and can_follow(calendar, earlier.clue, from, later.clue, to))
+  prove evidence.has_issue(calendar, earlier.span) == earlier.has_issue()
+  prove evidence.has_issue(calendar, later.span) == later.has_issue()
+  if earlier.has_issue() and later.has_issue() {
+    // Unless they clash, the examples could be at these positions.
+    from = min(earlier.last, later.last - gap)
+    to = max(later.first, from + gap)
+    prove clash(calendar, earlier, later)
+      or (allows(calendar, earlier.clue, from)
+        and allows(calendar, later.clue, to)
+        and can_follow(calendar, earlier.clue, from, later.clue, to))
+  } else {
+    counts_by_position(
+      calendar.issues,
+      earlier.span.first,
+      later.span.last,
+      earlier.first,
+      later.last + 1,
+    )
+    sure_by_position(calendar, earlier.span.last, later.span.first, earlier.last, later.first)
+  }
+}
+
+proof fn sure_by_position(calendar: Calendar, low: Int, high: Int, after: Int, before: Int) {
+  require -1 <= after < calendar.issues.size, 0 <= before <= calendar.issues.size
+  require every at, issue in calendar.issues { (after < at < before) == (low < issue.day < high) }
+  claim calendar.issues.count(issue => issue.is_sure and low < issue.day < high)
+    == calendar.sure_between(after, before)
+
+  issues = calendar.issues
+  if after < before {
+    prove issues == issues[..after + 1] + issues[after + 1..before] + issues[before..]
+    prove issues[..after + 1].count(issue => issue.is_sure and low < issue.day < high) == 0
+    prove issues[before..].count(issue => issue.is_sure and low < issue.day < high) == 0
+    count_same(
+      issues[after + 1..before],
+      issue => issue.is_sure and low < issue.day < high,
+      issue => issue.is_sure,
+    )
+  }
 }
 
 fn between(earlier: Clue, later: Clue) -> Conflict {
@@ -119,7 +180,7 @@ pub fn among_examples(calendar: Calendar, clues: [Clue]) -> List<Conflict> {
       }
     }
 
-    if example.first > example.last {
+    if not example.has_issue() {
       number = example.clue.number
       found.add(Conflict { first: number, last: number, clues: [example.clue] })
     }

@@ -71,23 +71,39 @@ pub spec fn fits(calendar: Calendar, clues: [Clue], positions: [Int]) -> Bool {
     }
 }
 
-// Whether these are dated examples that can't both be right: either the higher number doesn't have
-// the later date, or each has an issue on its date, but the count between those never works out.
+// Whether these are dated examples that are at odds with each other: either the higher number
+// doesn't have the later date, or the count between their dates never works out.
 pub spec fn contradict(calendar: Calendar, earlier: Clue, later: Clue) -> Bool {
   :dated(first) = earlier.fact else return false
   :dated(second) = later.fact else return false
   if earlier.number < later.number and second.last <= first.first { return true }
 
   size = calendar.issues.size
-  (any from in 0..size { allows(calendar, earlier, from) })
-    and (any to in 0..size { allows(calendar, later, to) })
-    and every from in 0..size {
+  if has_issue(calendar, first) and has_issue(calendar, second) {
+    return every from in 0..size {
       every to in 0..size {
         not (allows(calendar, earlier, from)
           and allows(calendar, later, to)
           and can_follow(calendar, earlier, from, later, to))
       }
     }
+  }
+
+  // An example with no issue on its date is wrong by itself, or else the calendar is. It isn't at
+  // odds with the other unless the numbers between them don't fit.
+  if earlier.number == later.number {
+    return first.last < second.first or second.last < first.first
+  }
+
+  between = later.number - earlier.number - 1
+  needed = between + Int(has_issue(calendar, first)) + Int(has_issue(calendar, second))
+  calendar.issues.count(issue => first.first <= issue.day <= second.last) < needed
+    or calendar.issues.count(issue => issue.is_sure and first.last < issue.day < second.first)
+      > between
+}
+
+pub spec fn has_issue(calendar: Calendar, span: Span) -> Bool {
+  any issue in calendar.issues { span.first <= issue.day <= span.last }
 }
 
 pub fn sorted(clues: [Clue]) -> List<Clue> {

@@ -48,6 +48,21 @@ test "an example on a day without a puzzle is named" {
   expect outcome(Calendar.new(), [dated(2, "1930-03-09"), appeared(3)]) == "[[2], [3]] []"
 }
 
+// The 9th was a Sunday.
+test "an example on a day without a puzzle only contradicts those that the count rules out" {
+  sunday = dated(10, "1930-03-09")
+  expect outcome(march(), [dated(9, "1930-03-08"), sunday]) == "[[10]] [9]"
+  expect outcome(march(), [sunday, dated(11, "1930-03-10")]) == "[[10]] [11]"
+  expect outcome(march(), [sunday, appeared(13), dated(16, "1930-03-15")]) == "[[10]] [13, 16]"
+  expect outcome(march(), [sunday, dated(10, "1930-03")]) == "[[10]] []"
+
+  expect outcome(march(), [sunday, appeared(13), dated(17, "1930-03-15")]) == "[[10], [10, 17]] []"
+  expect outcome(march(), [sunday, dated(10, "1930-03-10")]) == "[[10], [10, 10]] []"
+  expect outcome(march(), [sunday, dated(11, "1930-03-09")]) == "[[10], [10, 11], [11]] []"
+  expect outcome(march(is_complete: true), [sunday, dated(15, "1930-03-15")])
+    == "[[10], [10, 15]] []"
+}
+
 fn hints_between(first: Str, last: Str) -> List<Clue> {
   [dated(10, first), on_weekday(11, "fri"), on_weekday(13, "tue"), dated(15, last), appeared(17)]
 }
