@@ -3,6 +3,7 @@ import ./calendar { Calendar, Issue }
 import ./counting
 import ./days { Span }
 import ./evidence { Clue, Number, allows, can_follow, contradict, in_order }
+import ./histories { History, can_all_be_true, explains, fewer_agree, nothing_conflicts }
 
 // Clues that contradict each other or the calendar, and the numbers that they put in doubt.
 pub data Conflict { first: Number, last: Number, clues: List<Clue> }
@@ -15,6 +16,40 @@ pub spec fn is_named(found: [Conflict], clue: Clue) -> Bool {
 
 pub spec fn is_covered(found: [Conflict], low: Number, high: Number) -> Bool {
   any conflict in found { conflict.first <= low and high <= conflict.last }
+}
+
+// Any two dated examples that contradict each other are both named, and one conflict covers all the
+// numbers from one to the other.
+pub spec fn names_contradictions(calendar: Calendar, clues: [Clue], found: [Conflict]) -> Bool {
+  opaque
+  every a in clues {
+    every b in clues {
+      if a.number <= b.number and contradict(calendar, a, b) {
+        is_named(found, a) and is_named(found, b) and is_covered(found, a.number, b.number)
+      }
+    }
+  }
+}
+
+// The clues can't all be true, but without any one of them the rest could be.
+pub spec fn conflict_with_none_to_spare(calendar: Calendar, clues: [Clue]) -> Bool {
+  not can_all_be_true(calendar, clues)
+    and every at in 0..clues.size { can_all_be_true(calendar, clues.without(at)) }
+}
+
+// A conflict isn't made up. It names some of these clues, each of which has a part in it, and it
+// only puts in doubt the numbers from the lowest of them to the highest.
+pub spec fn is_real(calendar: Calendar, clues: [Clue], conflict: Conflict) -> Bool {
+  opaque
+  named = conflict.clues
+  named.size > 0
+    and (every clue in named {
+      clues.has(clue) and conflict.first <= clue.number <= conflict.last
+    })
+    and conflict.first == named[0].number
+    and conflict.last == named[named.size - 1].number
+    and (conflict_with_none_to_spare(calendar, named)
+      or (named.size == 2 and contradict(calendar, named[0], named[1])))
 }
 
 // A dated example, with the positions of the first and last issue that its date allows.
@@ -48,11 +83,8 @@ fn example_of(calendar: Calendar, clue: Clue) -> Example? {
 
 fn examples_in(calendar: Calendar, clues: [Clue]) -> List<Example> {
   proved require in_order(clues)
-  claim every example in result { is_placed(calendar, example) }
-  claim every a in 0..result.size {
-    every b in a..result.size { result[a].clue.number <= result[b].clue.number }
-  }
-
+  claim are_examples(calendar, result)
+  claim every example in result { clues.has(example.clue) }
   claim every clue in clues {
     if clue.fact is :dated(_) {
       any example in result { example.clue == clue }
@@ -137,80 +169,195 @@ proof fn sure_by_position(calendar: Calendar, low: Int, high: Int, after: Int, b
   }
 }
 
+proof fn stray_example_conflicts(calendar: Calendar, example: Example) {
+  require is_placed(calendar, example), not example.has_issue()
+  claim conflict_with_none_to_spare(calendar, [example.clue])
+
+  prove explains(calendar, History { first: 0, printed: [] }, [example.clue].without(0))
+  prove every history: History { not histories.is_true(calendar, history, example.clue) }
+}
+
 fn between(earlier: Clue, later: Clue) -> Conflict {
   Conflict { first: earlier.number, last: later.number, clues: [earlier, later] }
+}
+
+spec fn are_examples(calendar: Calendar, examples: [Example]) -> Bool {
+  (every example in examples { is_placed(calendar, example) }) and every a in 0..examples.size {
+    every b in a..examples.size { examples[a].clue.number <= examples[b].clue.number }
+  }
+}
+
+spec fn is_contradicted(calendar: Calendar, examples: [Example], at: Int) -> Bool {
+  opaque
+  0 <= at < examples.size
+    and ((any a in 0..at { contradict(calendar, examples[a].clue, examples[at].clue) })
+      or any b in at + 1..examples.size {
+        contradict(calendar, examples[at].clue, examples[b].clue)
+      })
+}
+
+// The conflict names this example, and covers it and each later one that it contradicts.
+spec fn answers_for(calendar: Calendar, examples: [Example], at: Int, conflict: Conflict) -> Bool {
+  opaque
+  0 <= at < examples.size
+    and conflict.clues.has(examples[at].clue)
+    and every b in at + 1..examples.size {
+      if contradict(calendar, examples[at].clue, examples[b].clue) {
+        conflict.first <= examples[at].clue.number and examples[b].clue.number <= conflict.last
+      }
+    }
 }
 
 // Pairs an example with the highest numbered one that it contradicts. That puts all the others
 // that it contradicts in doubt too, and there are far fewer conflicts to read than pairs.
 fn widest_conflict(calendar: Calendar, examples: [Example], at: Int) -> Conflict? {
+  proved require are_examples(calendar, examples)
+  claim if result is some(conflict) {
+    answers_for(calendar, examples, at, conflict)
+      and is_real(calendar, examples.map(example => example.clue), conflict)
+  } else {
+    not is_contradicted(calendar, examples, at)
+  }
+
   example = examples[at]
+  prove every b in at + 1..examples.size {
+    clash(calendar, example, examples[b]) == contradict(calendar, example.clue, examples[b].clue)
+  } by {
+    contradictions_clash(calendar, example, examples[b])
+  }
+
   if examples[at + 1..].last_where(later => clash(calendar, example, later)) is some(later) {
     return between(example.clue, later.clue)
+  }
+
+  prove every a in 0..at {
+    clash(calendar, examples[a], example) == contradict(calendar, examples[a].clue, example.clue)
+  } by {
+    contradictions_clash(calendar, examples[a], example)
   }
 
   earlier = try examples[..at].last_where(earlier => clash(calendar, earlier, example))
   between(earlier.clue, example.clue)
 }
 
-// Names every dated example that contradicts another, or falls on a day without a puzzle.
-pub fn among_examples(calendar: Calendar, clues: [Clue]) -> List<Conflict> {
-  proved require in_order(clues)
-  claim every a in 0..clues.size {
-    every b in a + 1..clues.size {
-      if contradict(calendar, clues[a], clues[b]) {
-        is_named(result, clues[a])
-          and is_named(result, clues[b])
-          and is_covered(result, clues[a].number, clues[b].number)
-      }
+proof fn either_way_round(calendar: Calendar, a: Example, b: Example) {
+  require is_placed(calendar, a), is_placed(calendar, b), a.clue.number == b.clue.number
+  require contradict(calendar, a.clue, b.clue)
+  claim a.clue != b.clue and contradict(calendar, b.clue, a.clue)
+
+  contradictions_clash(calendar, a, b)
+  contradictions_clash(calendar, b, a)
+}
+
+proof fn pairs_are_named(calendar: Calendar, examples: [Example], found: [Conflict]) {
+  require are_examples(calendar, examples)
+  require every at in 0..examples.size {
+    if is_contradicted(calendar, examples, at) {
+      any conflict in found { answers_for(calendar, examples, at, conflict) }
     }
   }
 
+  claim names_contradictions(calendar, examples.map(example => example.clue), found)
+
+  prove every a in 0..examples.size {
+    every b in a + 1..examples.size {
+      if contradict(calendar, examples[a].clue, examples[b].clue) {
+        is_named(found, examples[a].clue)
+          and is_named(found, examples[b].clue)
+          and is_covered(found, examples[a].clue.number, examples[b].clue.number)
+      }
+    }
+  } by {
+    prove is_contradicted(calendar, examples, a) and is_contradicted(calendar, examples, b)
+  }
+
+  prove every a in examples {
+    every b in examples {
+      if a.clue.number == b.clue.number and contradict(calendar, a.clue, b.clue) {
+        a.clue != b.clue and contradict(calendar, b.clue, a.clue)
+      }
+    }
+  } by {
+    either_way_round(calendar, a, b)
+  }
+}
+
+// Names every dated example that contradicts another, or falls on a day without a puzzle.
+pub fn among_examples(calendar: Calendar, clues: [Clue]) -> List<Conflict> {
+  proved require in_order(clues)
+  claim names_contradictions(calendar, clues, result)
+  claim every conflict in result { is_real(calendar, clues, conflict) }
+
   examples = examples_in(calendar, clues)
+  spec dated = examples.map(example => example.clue)
   var found = Set<Conflict>()
   for at, example in examples {
-    invariant every a in 0..examples.size {
-      every b in a + 1..examples.size {
-        if clash(calendar, examples[a], examples[b]) {
-          (b >= at or is_named(found.keys(), examples[b].clue))
-            and (a >= at
-              or (is_named(found.keys(), examples[a].clue)
-                and is_covered(found.keys(), examples[a].clue.number, examples[b].clue.number)))
+    invariant every conflict: Conflict {
+      if found.has(conflict) { is_real(calendar, dated, conflict) }
+    }
+
+    invariant every done in 0..at {
+      if is_contradicted(calendar, examples, done) {
+        any conflict: Conflict {
+          found.has(conflict) and answers_for(calendar, examples, done, conflict)
         }
       }
     }
 
     if not example.has_issue() {
+      proof stray_example_conflicts(calendar, example)
       number = example.clue.number
+      prove is_real(calendar, dated, Conflict {
+        first: number,
+        last: number,
+        clues: [example.clue],
+      })
+
       found.add(Conflict { first: number, last: number, clues: [example.clue] })
     }
 
     if widest_conflict(calendar, examples, at) is some(conflict) { found.add(conflict) }
   }
 
-  prove every earlier in examples {
-    every later in examples {
-      if earlier.clue.number <= later.clue.number
-          and contradict(calendar, earlier.clue, later.clue) {
-        clash(calendar, earlier, later)
-      }
-    }
-  } by {
-    contradictions_clash(calendar, earlier, later)
-  }
-
+  proof pairs_are_named(calendar, examples, found.keys())
+  proof examples_are_enough(calendar, clues, dated, found.keys())
+  proof real_among_more(calendar, dated, clues, found.keys())
   found.keys()
+}
+
+proof fn examples_are_enough(calendar: Calendar, clues: [Clue], dated: [Clue], found: [Conflict]) {
+  require every clue in clues { clue.fact is not :dated(_) or dated.has(clue) }
+  require names_contradictions(calendar, dated, found)
+  claim names_contradictions(calendar, clues, found)
+}
+
+pub proof fn real_among_more(calendar: Calendar, clues: [Clue], more: [Clue], found: [Conflict]) {
+  require every clue in clues { more.has(clue) }
+  require every conflict in found { is_real(calendar, clues, conflict) }
+  claim every conflict in found { is_real(calendar, more, conflict) }
 }
 
 fn agree(calendar: Calendar, clues: [Clue]) -> Bool {
   proved require in_order(clues)
 
+  claim result == can_all_be_true(calendar, clues)
+
   // The search calls this often, and most clues only say that a puzzle appeared. Between two other
   // clues, that's counted anyway.
   var telling = List<Clue>()
   for i, clue in clues {
+    invariant in_order(telling)
+    invariant every kept in telling { clues[..i].has(kept) }
+    invariant every at in 0..i {
+      telling.has(clues[at]) or (clues[at].fact is :appeared and 0 < at < clues.size - 1)
+    }
+
     is_implied = clue.fact is :appeared and 0 < i < clues.size - 1
     if not is_implied { telling.push(clue) }
+  }
+
+  prove every history: History {
+    explains(calendar, history, telling) == explains(calendar, history, clues)
   }
 
   counting.is_consistent(calendar, telling)
@@ -221,6 +368,13 @@ fn agree(calendar: Calendar, clues: [Clue]) -> Bool {
 fn conflicting_prefix(calendar: Calendar, clues: [Clue]) -> Int? {
   proved require in_order(clues)
 
+  claim if result is some(size) {
+    0 < size <= clues.size and not can_all_be_true(calendar, clues[..size])
+  } else {
+    can_all_be_true(calendar, clues)
+  }
+
+  proof nothing_conflicts(calendar, clues[..0])
   var limit = 1
   while agree(calendar, clues.first_items(limit)) {
     if limit >= clues.size { return none }
@@ -230,9 +384,22 @@ fn conflicting_prefix(calendar: Calendar, clues: [Clue]) -> Int? {
   min(limit, clues.size).partition_point(size => agree(calendar, clues[..size]))
 }
 
+// Returns where the shortest suffix that conflicts begins.
+fn conflicting_suffix(calendar: Calendar, clues: [Clue]) -> Int {
+  proved require in_order(clues), not can_all_be_true(calendar, clues)
+  claim 0 <= result < clues.size and not can_all_be_true(calendar, clues[result..])
+
+  proof nothing_conflicts(calendar, clues[clues.size..])
+  clues.size - clues.size.partition_point(size => agree(calendar, clues[clues.size - size..]))
+}
+
 // Picks out of some conflicting clues a set that still conflicts, and has none to spare.
 fn culprits(calendar: Calendar, clues: [Clue]) -> List<Clue> {
   proved require in_order(clues)
+
+  proved require not can_all_be_true(calendar, clues)
+  claim conflict_with_none_to_spare(calendar, result)
+  claim result.size > 0 and in_order(result) and every clue in result { clues.has(clue) }
 
   var needed = List<Clue>(), untried = clues.size
   loop {
@@ -241,25 +408,81 @@ fn culprits(calendar: Calendar, clues: [Clue]) -> List<Clue> {
       every other in clues[..untried] { evidence.comes_before(other, clue) }
     }
 
+    invariant every clue in needed { clues.has(clue) }
+    invariant not can_all_be_true(calendar, clues[..untried] + needed)
+    invariant every at in 0..needed.size {
+      can_all_be_true(calendar, clues[..untried] + needed.without(at))
+    }
+
     enough = untried.partition_point(size => agree(calendar, clues[..size] + needed[..]))
-    if enough == 0 { return needed }
+    if enough == 0 {
+      proof nothing_conflicts(calendar, needed)
+      proof fewer_agree(calendar, needed, clues[..0] + needed)
+      prove every at in 0..needed.size { can_all_be_true(calendar, needed.without(at)) } by {
+        fewer_agree(calendar, clues[..untried] + needed.without(at), needed.without(at))
+      }
+
+      return needed
+    }
+
+    proof one_more_culprit(calendar, clues, needed, untried, enough - 1)
     untried = enough - 1
     needed.insert(0, clues[untried])
   }
+}
+
+proof fn one_more_culprit(
+  calendar: Calendar,
+  clues: [Clue],
+  needed: [Clue],
+  untried: Int,
+  last: Int,
+) {
+  require 0 <= last < untried <= clues.size
+  require can_all_be_true(calendar, clues[..last] + needed)
+  require not can_all_be_true(calendar, clues[..last + 1] + needed)
+  require every at in 0..needed.size {
+    can_all_be_true(calendar, clues[..untried] + needed.without(at))
+  }
+
+  claim not can_all_be_true(calendar, clues[..last] + ([clues[last]] + needed))
+  claim every at in 0..=needed.size {
+    can_all_be_true(calendar, clues[..last] + ([clues[last]] + needed).without(at))
+  } by {
+    rest = clues[..last] + ([clues[last]] + needed).without(at)
+    if at == 0 {
+      fewer_agree(calendar, clues[..last] + needed, rest)
+    } else {
+      prove rest == clues[..last + 1] + needed.without(at - 1)
+      fewer_agree(calendar, clues[..untried] + needed.without(at - 1), rest)
+    }
+  }
+
+  prove clues[..last] + ([clues[last]] + needed) == clues[..last + 1] + needed
 }
 
 // Finds each stretch of clues that conflicts, and has no shorter such stretch inside it.
 pub fn among_neighbors(calendar: Calendar, clues: [Clue]) -> List<Conflict> {
   proved require in_order(clues)
 
+  claim every conflict in result { is_real(calendar, clues, conflict) }
+  claim result.is_empty() == can_all_be_true(calendar, clues)
+
   var found = List<Conflict>(), start = 0
   while conflicting_prefix(calendar, clues[start..]) is some(size) {
+    invariant 0 <= start <= clues.size and (start == 0) == found.is_empty()
+    invariant found.is_empty() or not can_all_be_true(calendar, clues)
+    invariant every conflict in found { is_real(calendar, clues, conflict) }
+
     end = start + size
-    start += size.partition_point(skipped => not agree(calendar, clues[start + skipped..end])) - 1
+    prove clues[start..][..size] == clues[start..end]
+    start += conflicting_suffix(calendar, clues[start..end])
+    proof fewer_agree(calendar, clues, clues[start..end])
+    named = culprits(calendar, clues[start..end])
     found.push(Conflict {
-      first: clues[start].number,
-      last: clues[end - 1].number,
-      clues: culprits(calendar, clues[start..end]),
+      first: named[0].number,
+      last: named[named.size - 1].number,
+      clues: named,
     })
 
     start += 1

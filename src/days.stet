@@ -7,7 +7,7 @@ pub type Day = time.DayNumber
 pub fn date_of(day: Day) -> time.Date { time.Date.from_day_number(day) }
 
 // The days from `first` to `last`, including both.
-pub data Span { first: Day, last: Day }
+pub data Span { first: Day, last: Day } where first <= last
 
 pub fn Span.has(self, day: Day) -> Bool { @first <= day <= @last }
 

@@ -74,6 +74,7 @@ pub spec fn fits(calendar: Calendar, clues: [Clue], positions: [Int]) -> Bool {
 // Whether these are dated examples that are at odds with each other: either the higher number
 // doesn't have the later date, or the count between their dates never works out.
 pub spec fn contradict(calendar: Calendar, earlier: Clue, later: Clue) -> Bool {
+  opaque
   :dated(first) = earlier.fact else return false
   :dated(second) = later.fact else return false
   if earlier.number < later.number and second.last <= first.first { return true }

@@ -51,6 +51,18 @@ pub spec fn can_all_be_true(calendar: Calendar, clues: [Clue]) -> Bool {
   any history: History { explains(calendar, history, clues) }
 }
 
+pub proof fn nothing_conflicts(calendar: Calendar, clues: [Clue]) {
+  claim if clues.is_empty() { can_all_be_true(calendar, clues) }
+
+  prove could_happen(calendar, [])
+  prove clues.size > 0 or explains(calendar, History { first: 0, printed: [] }, clues)
+}
+
+pub proof fn fewer_agree(calendar: Calendar, clues: [Clue], fewer: [Clue]) {
+  require every clue in fewer { clues.has(clue) }
+  claim if can_all_be_true(calendar, clues) { can_all_be_true(calendar, fewer) }
+}
+
 // The span has this puzzle's date in every history that explains the clues, and each of its ends is
 // that date in one of them. So it's a single day exactly when the evidence leaves only one.
 pub spec fn is_range_of(calendar: Calendar, clues: [Clue], number: Int, span: Span) -> Bool {
