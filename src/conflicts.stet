@@ -325,6 +325,32 @@ pub fn among_examples(calendar: Calendar, clues: [Clue]) -> List<Conflict> {
   found.keys()
 }
 
+pub proof fn nothing_to_name(calendar: Calendar, clues: [Clue]) {
+  require can_all_be_true(calendar, clues)
+  claim names_contradictions(calendar, clues, [])
+
+  prove every history: History {
+    every a in clues {
+      every b in clues {
+        if explains(calendar, history, clues) and a.number <= b.number {
+          not contradict(calendar, a, b)
+        }
+      }
+    }
+  } by {
+    true_examples_agree(calendar, history, a, b)
+  }
+}
+
+proof fn true_examples_agree(calendar: Calendar, history: History, a: Clue, b: Clue) {
+  require histories.could_happen(calendar, history.printed), a.number <= b.number
+  require histories.is_true(calendar, history, a), histories.is_true(calendar, history, b)
+  claim not contradict(calendar, a, b)
+
+  histories.clues_follow(calendar, history, a, b)
+  prove allows(calendar, a, history.at(a.number)) and allows(calendar, b, history.at(b.number))
+}
+
 proof fn examples_are_enough(calendar: Calendar, clues: [Clue], dated: [Clue], found: [Conflict]) {
   require every clue in clues { clue.fact is not :dated(_) or dated.has(clue) }
   require names_contradictions(calendar, dated, found)
@@ -377,6 +403,9 @@ fn conflicting_prefix(calendar: Calendar, clues: [Clue]) -> Int? {
   proof nothing_conflicts(calendar, clues[..0])
   var limit = 1
   while agree(calendar, clues.first_items(limit)) {
+    invariant limit >= 1
+    decreases max(clues.size - limit, 0)
+
     if limit >= clues.size { return none }
     limit *= 2
   }
@@ -413,6 +442,8 @@ fn culprits(calendar: Calendar, clues: [Clue]) -> List<Clue> {
     invariant every at in 0..needed.size {
       can_all_be_true(calendar, clues[..untried] + needed.without(at))
     }
+
+    decreases untried
 
     enough = untried.partition_point(size => agree(calendar, clues[..size] + needed[..]))
     if enough == 0 {
@@ -473,6 +504,8 @@ pub fn among_neighbors(calendar: Calendar, clues: [Clue]) -> List<Conflict> {
     invariant 0 <= start <= clues.size and (start == 0) == found.is_empty()
     invariant found.is_empty() or not can_all_be_true(calendar, clues)
     invariant every conflict in found { is_real(calendar, clues, conflict) }
+
+    decreases clues.size - start
 
     end = start + size
     prove clues[start..][..size] == clues[start..end]

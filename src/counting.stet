@@ -55,6 +55,9 @@ fn count_forward(calendar: Calendar, clues: [Clue]) -> List<Int>? {
       if fits(calendar, clues, truth) { none_later(earliest, truth) }
     }
 
+    invariant every at in earliest { at <= calendar.issues.size }
+    decreases (earliest.sum(at => calendar.issues.size - at), clues.size - i)
+
     clue = clues[i]
     if i > 0 {
       earliest[i] = max(earliest[i], earliest[i - 1] + clue.number - clues[i - 1].number)
@@ -120,6 +123,9 @@ fn count_backward(calendar: Calendar, clues: [Clue]) -> List<Int>? {
     invariant every truth: List<Int> {
       if fits(calendar, clues, truth) { none_later(truth, latest) }
     }
+
+    invariant every at in latest { at >= -1 }
+    decreases (latest.sum(at => at + 1), i + 1)
 
     clue = clues[i]
     has_next = i + 1 < clues.size

@@ -1,19 +1,44 @@
 // Dates one numbering run, setting aside the evidence that's in dispute.
 import ./calendar { Calendar }
-import ./conflicts { Conflict, is_named }
+import ./conflicts { Conflict, is_named, is_real, names_contradictions }
 import ./counting
 import ./days { Span }
 import ./evidence { Clue, contradict, fits, in_order }
+import ./histories { can_all_be_true, is_range_of }
 
 // `spans` has the dates that are left for each of the `trusted` clues.
 pub data DatedRun { trusted: List<Clue>, spans: List<Span>, conflicts: List<Conflict> }
 
-// Nothing says which side of a conflict is wrong. So this drops every clue about a number that's in
-// doubt, and all else that was said by a note that a conflict names.
+// Nothing says which side of a conflict is wrong. So every clue about a number that's in doubt is
+// in dispute, and so is all else that was said by a note that a conflict names.
+pub spec fn is_disputed(found: [Conflict], line: Int, number: Int) -> Bool {
+  any conflict in found {
+    conflict.first <= number <= conflict.last or any clue in conflict.clues { clue.line == line }
+  }
+}
+
+pub spec fn are_undisputed(clues: [Clue], found: [Conflict], trusted: [Clue]) -> Bool {
+  (every clue in trusted {
+    clues.has(clue) and not is_disputed(found, clue.line, clue.number)
+  })
+    and every clue in clues {
+      trusted.has(clue) or is_disputed(found, clue.line, clue.number)
+    }
+}
+
+// There's a conflict just if the clues can't all be true. Each is real, and together they name all
+// the examples that contradict each other.
+pub spec fn are_conflicts_of(calendar: Calendar, clues: [Clue], found: [Conflict]) -> Bool {
+  found.is_empty() == can_all_be_true(calendar, clues)
+    and (every conflict in found { is_real(calendar, clues, conflict) })
+    and names_contradictions(calendar, clues, found)
+}
+
 fn undisputed(clues: [Clue], found: [Conflict]) -> List<Clue> {
   claim if in_order(clues) { in_order(result) }
-  claim every clue in result {
-    clues.has(clue) and every conflict in found { not conflict.covers(clue.number) }
+  claim are_undisputed(clues, found, result)
+  claim if any clue in clues { is_disputed(found, clue.line, clue.number) } {
+    result.size < clues.size
   }
 
   named = Set.of(found.flat_map(conflict => conflict.clues.map(clue => clue.line)))
@@ -30,7 +55,14 @@ pub fn date_run(calendar: Calendar, clues: [Clue]) -> DatedRun {
     if fits(calendar, clues, truth) { result.conflicts.is_empty() and result.trusted == clues }
   }
 
-  claim every clue in result.trusted { clues.has(clue) }
+  // All the evidence that no real conflict disputes is used, and it gives each number its range.
+  claim are_conflicts_of(calendar, clues, result.conflicts)
+  claim are_undisputed(clues, result.conflicts, result.trusted)
+  claim result.spans.size == result.trusted.size and every i, clue in result.trusted {
+    is_range_of(calendar, result.trusted, clue.number, result.spans[i])
+  }
+
+  claim terminates
   claim counting.are_ranges_of(calendar, result.trusted, result.spans)
   claim counting.higher_is_later(result.trusted, result.spans)
 
@@ -46,6 +78,7 @@ pub fn date_run(calendar: Calendar, clues: [Clue]) -> DatedRun {
   }
 
   if counting.narrow(calendar, clues) is some(spans) {
+    proof conflicts.nothing_to_name(calendar, clues)
     return DatedRun { trusted: clues, spans, conflicts: [] }
   }
 
@@ -54,11 +87,21 @@ pub fn date_run(calendar: Calendar, clues: [Clue]) -> DatedRun {
 
   // A conflict can hide a wider one around it, which shows once the first has been set aside.
   loop {
+    invariant in_order(trusted) and are_undisputed(clues, found, trusted)
+    invariant every conflict in found { is_real(calendar, clues, conflict) }
+    invariant names_contradictions(calendar, clues, found)
+    decreases trusted.size
+
     if counting.narrow(calendar, trusted) is some(spans) {
+      proof if found.is_empty() { histories.fewer_agree(calendar, trusted, clues) }
       return DatedRun { trusted, spans, conflicts: found }
     }
 
     more = conflicts.among_neighbors(calendar, trusted)
+    proof conflicts.real_among_more(calendar, trusted, clues, more)
+    prove is_real(calendar, trusted, more[0])
+    prove trusted.has(more[0].clues[0])
+      and is_disputed(more, more[0].clues[0].line, more[0].clues[0].number)
     trusted = undisputed(trusted, more)
     found.append(more)
   }
