@@ -1,12 +1,15 @@
 // Turns the notes into clues, and the runs' dates into a verdict on each note.
-import ./calendar { Calendar }
+part proofs/dating
+
+import ./calendar { Calendar, Schedule, is_calendar_of }
 import ./conflicts { Conflict }
 import ./counting
-import ./days { Span }
+import ./days { Day, Span }
 import ./evidence { Clue, Number }
+import ./histories { History, is_range_of }
 import ./notes { Note }
 import ./papers { Run }
-import ./runs
+import ./runs { is_disputed }
 
 pub table Undated | reason: Str {
   no_run          | "its note doesn't say which paper or run it's from"
@@ -17,10 +20,83 @@ pub table Undated | reason: Str {
 
 pub type Verdict = dated(Span) | undated(Undated)
 
+pub fn Verdict.dates(self) -> Span? {
+  if self is :dated(span) { span } else { none }
+}
+
 pub data RunConflict { run: Size, conflict: Conflict }
 
 // There's a verdict for each note, in the notes' order.
 pub data Dating { verdicts: List<Verdict>, conflicts: List<RunConflict> }
+
+// Whether this is one of the things that the note says.
+pub spec fn says(note: Note, clue: Clue) -> Bool {
+  if note.printed_with is none or clue.line != note.line { return false }
+
+  is_own = note.printed_with == clue.number
+  is_solved = note.solution == clue.number
+  match clue.fact {
+    :appeared => is_own or is_solved
+    :dated(span) =>
+      (is_own and note.date == span) or (is_solved and note.solution_day == :dated(span))
+    :on_weekday(weekdays) => (is_own and note.weekday == weekdays)
+      or (is_solved and note.solution_day == :on_weekday(weekdays))
+    :day_after_previous => is_own and note.solution is not none and note.solution_day == :yesterday
+  }
+}
+
+pub spec fn is_said(all_notes: [Note], run: Int, clue: Clue) -> Bool {
+  any note in all_notes { note.run == run and says(note, clue) }
+}
+
+// What one run's dates are worked out from.
+pub spec data Grounds { calendar: Calendar, clues: [Clue], conflicts: [Conflict], trusted: [Clue] }
+
+// The calendar is the run's own, the clues are just what its notes say, and the conflicts are the
+// ones that are reported for it.
+pub spec fn are_grounds_of(
+  schedule: Schedule,
+  all_notes: [Note],
+  run: Int,
+  reported: [RunConflict],
+  grounds: Grounds,
+) -> Bool {
+  opaque
+  is_calendar_of(schedule, grounds.calendar)
+    and (every clue: Clue { grounds.clues.has(clue) == is_said(all_notes, run, clue) })
+    and runs.are_conflicts_of(grounds.calendar, grounds.clues, grounds.conflicts)
+    and runs.are_undisputed(grounds.clues, grounds.conflicts, grounds.trusted)
+    and grounds.conflicts == conflicts_in(reported, run)
+}
+
+pub spec fn conflicts_in(reported: [RunConflict], run: Int) -> [Conflict] {
+  reported.filter(found => found.run == run).map(found => found.conflict)
+}
+
+// A note that's in dispute has no dates, and any other has the range of its own day's puzzle.
+pub spec fn are_dates_of(grounds: Grounds, note: Note, dates: Span?) -> Bool {
+  opaque
+  number = note.printed_with else return are_own_dates(grounds.calendar, note, dates)
+  if is_disputed(grounds.conflicts, note.line, number) { return dates is none }
+
+  dates is some(span) and is_range_of(grounds.calendar, grounds.trusted, number, span)
+}
+
+spec fn suits(note: Note, day: Day) -> Bool {
+  note.date is some(span)
+    and span.first <= day <= span.last
+    and if note.weekday is some(weekdays) { days.falls_on(day, weekdays) }
+}
+
+// The range runs from the first issue that suits the note's date and weekday to the last.
+spec fn are_own_dates(calendar: Calendar, note: Note, dates: Span?) -> Bool {
+  span = dates else return every issue in calendar.issues { not suits(note, issue.day) }
+  (any issue in calendar.issues { issue.day == span.first and suits(note, issue.day) })
+    and (any issue in calendar.issues { issue.day == span.last and suits(note, issue.day) })
+    and every issue in calendar.issues {
+      if suits(note, issue.day) { span.has(issue.day) }
+    }
+}
 
 // What a note says about the day of its own clipping, on which puzzle `number` appeared.
 fn own_clues(note: Note, number: Number) -> List<Clue> {
@@ -35,6 +111,8 @@ fn own_clues(note: Note, number: Number) -> List<Clue> {
 }
 
 fn clues_of(note: Note) -> List<Clue> {
+  claim every clue: Clue { result.has(clue) == says(note, clue) }
+
   own = note.printed_with else return []
   var clues = own_clues(note, own)
   number = note.solution else return clues
@@ -50,38 +128,168 @@ fn clues_of(note: Note) -> List<Clue> {
   clues
 }
 
+fn clues_in_run(all_notes: [Note], run: Size) -> List<Clue> {
+  claim evidence.in_order(result)
+  claim every clue: Clue { result.has(clue) == is_said(all_notes, run, clue) }
+
+  evidence.sorted(all_notes.filter(note => note.run == run).flat_map(note => clues_of(note)))
+}
+
 // A clipping with no number has no place in the count, so it only has its own date to go by.
 fn date_alone(calendar: Calendar, note: Note) -> Verdict {
+  claim are_own_dates(calendar, note, result.dates())
+
   if note.date is none { return :undated(:no_evidence) }
 
-  spans = counting.narrow(calendar, evidence.sorted(own_clues(note, 0)))
-    else return :undated(:off_calendar)
+  clues = evidence.sorted(own_clues(note, 0))
+  prove clues.size > 0 and every clue in clues { clue.number == 0 }
+  prove every history: History {
+    if histories.explains(calendar, history, clues) {
+      histories.day_in(calendar, history, 0) is some(day) and suits(note, day)
+    }
+  }
+
+  prove every at, issue in calendar.issues {
+    if suits(note, issue.day) { histories.could_be_on(calendar, clues, 0, issue.day) }
+  } by {
+    prove histories.explains(calendar, History { first: 0, printed: [at] }, clues)
+  }
+
+  spans = counting.narrow(calendar, clues) else return :undated(:off_calendar)
   :dated(spans[0])
 }
 
+// The range of each trusted clue, by its line and number.
+type Spans = Map<(Int, Int), Span>
+
+fn verdict_on(calendar: Calendar, spans: Spans, note: Note) -> Verdict {
+  number = note.printed_with else return date_alone(calendar, note)
+  if spans.get((note.line, number)) is some(span) { :dated(span) } else { :undated(:disputed) }
+}
+
+// Gives its verdict to each note in this run, and returns the run's conflicts.
+fn date_notes(
+  schedule: Schedule,
+  all_notes: [Note],
+  run: Size,
+  edit verdicts: List<Verdict>,
+) -> List<RunConflict> {
+  proved require verdicts.size == all_notes.size
+  claim verdicts.size == all_notes.size
+  claim every index, note in all_notes {
+    note.run == run or verdicts[index] == (old verdicts)[index]
+  }
+
+  claim every found in result { found.run == run }
+  claim is_run_dated(schedule, all_notes, run, result, verdicts)
+
+  calendar = schedule.calendar()
+  clues = clues_in_run(all_notes, run)
+  dated = runs.date_run(calendar, clues)
+  spec grounds = Grounds { calendar, clues, conflicts: dated.conflicts, trusted: dated.trusted }
+
+  var spans: Spans = Map()
+  for i, clue in dated.trusted {
+    invariant every done in dated.trusted[..i] { spans.has((done.line, done.number)) }
+    invariant every key: (Int, Int) {
+      if spans.get(key) is some(span) {
+        is_range_of(calendar, dated.trusted, key.1, span)
+          and not is_disputed(dated.conflicts, key.0, key.1)
+      }
+    }
+
+    spans[(clue.line, clue.number)] = dated.spans[i]
+  }
+
+  for index, note in all_notes {
+    invariant verdicts.size == all_notes.size
+    invariant every at in 0..all_notes.size {
+      if at < index and all_notes[at].run == run {
+        are_dates_of(grounds, all_notes[at], verdicts[at].dates())
+      } else {
+        verdicts[at] == (old verdicts)[at]
+      }
+    }
+
+    if note.run != run { continue }
+    prove if note.printed_with is some(number) {
+      clues.has(Clue { number, fact: :appeared, line: note.line })
+    }
+
+    verdicts[index] = verdict_on(calendar, spans, note)
+    prove are_dates_of(grounds, note, verdicts[index].dates())
+  }
+
+  found = dated.conflicts.map(conflict => RunConflict { run, conflict })
+  prove found.filter(each => each.run == run) == found
+  prove conflicts_in(found, run) == dated.conflicts
+  prove are_grounds_of(schedule, all_notes, run, found, grounds)
+  found
+}
+
+pub spec fn is_run_dated(
+  schedule: Schedule,
+  all_notes: [Note],
+  run: Int,
+  reported: [RunConflict],
+  verdicts: [Verdict],
+) -> Bool {
+  opaque
+  verdicts.size == all_notes.size and any grounds: Grounds {
+    are_grounds_of(schedule, all_notes, run, reported, grounds) and every index, note in all_notes {
+      if note.run == run { are_dates_of(grounds, note, verdicts[index].dates()) }
+    }
+  }
+}
+
 pub fn date_all(all_runs: [Run], all_notes: [Note]) -> Dating {
+  claim result.verdicts.size == all_notes.size
+  claim every run, details in all_runs {
+    is_run_dated(details.schedule, all_notes, run, result.conflicts, result.verdicts)
+  }
+
+  // No run is guessed.
+  claim every index, note in all_notes {
+    (note.run is some(run) and run < all_runs.size) or result.verdicts[index] == :undated(:no_run)
+  }
+
+  claim every found in result.conflicts { found.run < all_runs.size }
+  claim terminates
+
   var verdicts = List.filled(all_notes.size, Verdict.undated(:no_run))
   var found = List<RunConflict>()
   for run, details in all_runs {
-    calendar = details.schedule.calendar()
-    clues = all_notes.filter(note => note.run == run).flat_map(note => clues_of(note))
-    dated = runs.date_run(calendar, evidence.sorted(clues))
-    found.extend(dated.conflicts.map(conflict => RunConflict { run, conflict }))
+    invariant verdicts.size == all_notes.size and every each in found { each.run < run }
+    invariant every index, note in all_notes {
+      (note.run is some(its) and its < run) or verdicts[index] == :undated(:no_run)
+    }
 
-    var spans = Map<(Int, Int), Span>()
-    for i, clue in dated.trusted { spans[(clue.line, clue.number)] = dated.spans[i] }
+    invariant every done in 0..run {
+      is_run_dated(all_runs[done].schedule, all_notes, done, found, verdicts)
+    }
 
-    for index, note in all_notes {
-      if note.run != run { continue }
-      verdicts[index] = match note.printed_with {
-        none => date_alone(calendar, note)
-        some(number) => if spans.get((note.line, number)) is some(span) {
-          :dated(span)
-        } else {
-          :undated(:disputed)
-        }
+    spec had = verdicts
+    more = date_notes(details.schedule, all_notes, run, edit verdicts)
+    prove every done in 0..=run {
+      is_run_dated(all_runs[done].schedule, all_notes, done, found + more, verdicts)
+    } by {
+      other_runs_are_apart(found, more, done)
+      if done < run {
+        run_stays_dated(
+          all_runs[done].schedule,
+          all_notes,
+          done,
+          found,
+          found + more,
+          had,
+          verdicts,
+        )
+      } else {
+        run_stays_dated(details.schedule, all_notes, run, more, found + more, verdicts, verdicts)
       }
     }
+
+    found.append(more)
   }
 
   Dating { verdicts, conflicts: found }
