@@ -1,0 +1,173 @@
+// Lemmas about the search for conflicts.
+part of conflicts
+
+proof fn counts_by_position(issues: [Issue], low: Int, high: Int, first: Int, end: Int) {
+  require 0 <= first <= issues.size, 0 <= end <= issues.size
+  require every at, issue in issues { (first <= at < end) == (low <= issue.day <= high) }
+  claim issues.count(issue => low <= issue.day <= high) == max(end - first, 0)
+}
+
+proof fn contradictions_clash(calendar: Calendar, earlier: Example, later: Example) {
+  require is_placed(calendar, earlier), is_placed(calendar, later)
+  require earlier.clue.number <= later.clue.number
+  claim clash(calendar, earlier, later) == contradict(calendar, earlier.clue, later.clue)
+
+  gap = later.clue.number - earlier.clue.number
+  prove evidence.has_issue(calendar, earlier.span) == earlier.has_issue()
+  prove evidence.has_issue(calendar, later.span) == later.has_issue()
+  if earlier.has_issue() and later.has_issue() {
+    // Unless they clash, the examples could be at these positions.
+    from = min(earlier.last, later.last - gap)
+    to = max(later.first, from + gap)
+    prove clash(calendar, earlier, later)
+      or (allows(calendar, earlier.clue, from)
+        and allows(calendar, later.clue, to)
+        and can_follow(calendar, earlier.clue, from, later.clue, to))
+  } else {
+    counts_by_position(
+      calendar.issues,
+      earlier.span.first,
+      later.span.last,
+      earlier.first,
+      later.last + 1,
+    )
+    sure_by_position(calendar, earlier.span.last, later.span.first, earlier.last, later.first)
+  }
+}
+
+proof fn sure_by_position(calendar: Calendar, low: Int, high: Int, after: Int, before: Int) {
+  require -1 <= after < calendar.issues.size, 0 <= before <= calendar.issues.size
+  require every at, issue in calendar.issues { (after < at < before) == (low < issue.day < high) }
+  claim calendar.issues.count(issue => issue.is_sure and low < issue.day < high)
+    == calendar.sure_between(after, before)
+
+  issues = calendar.issues
+  if after < before {
+    prove issues == issues[..after + 1] + issues[after + 1..before] + issues[before..]
+    prove issues[..after + 1].count(issue => issue.is_sure and low < issue.day < high) == 0
+    prove issues[before..].count(issue => issue.is_sure and low < issue.day < high) == 0
+    count_same(
+      issues[after + 1..before],
+      issue => issue.is_sure and low < issue.day < high,
+      issue => issue.is_sure,
+    )
+  }
+}
+
+proof fn stray_example_conflicts(calendar: Calendar, example: Example) {
+  require is_placed(calendar, example), not example.has_issue()
+  claim conflict_with_none_to_spare(calendar, [example.clue])
+
+  prove explains(calendar, History { first: 0, printed: [] }, [example.clue].without(0))
+  prove every history: History { not histories.is_true(calendar, history, example.clue) }
+}
+
+proof fn either_way_round(calendar: Calendar, a: Example, b: Example) {
+  require is_placed(calendar, a), is_placed(calendar, b), a.clue.number == b.clue.number
+  require contradict(calendar, a.clue, b.clue)
+  claim a.clue != b.clue and contradict(calendar, b.clue, a.clue)
+
+  contradictions_clash(calendar, a, b)
+  contradictions_clash(calendar, b, a)
+}
+
+proof fn pairs_are_named(calendar: Calendar, examples: [Example], found: [Conflict]) {
+  require are_examples(calendar, examples)
+  require every at in 0..examples.size {
+    if is_contradicted(calendar, examples, at) {
+      any conflict in found { answers_for(calendar, examples, at, conflict) }
+    }
+  }
+
+  claim names_contradictions(calendar, examples.map(example => example.clue), found)
+
+  prove every a in 0..examples.size {
+    every b in a + 1..examples.size {
+      if contradict(calendar, examples[a].clue, examples[b].clue) {
+        is_named(found, examples[a].clue)
+          and is_named(found, examples[b].clue)
+          and is_covered(found, examples[a].clue.number, examples[b].clue.number)
+      }
+    }
+  } by {
+    prove is_contradicted(calendar, examples, a) and is_contradicted(calendar, examples, b)
+  }
+
+  prove every a in examples {
+    every b in examples {
+      if a.clue.number == b.clue.number and contradict(calendar, a.clue, b.clue) {
+        a.clue != b.clue and contradict(calendar, b.clue, a.clue)
+      }
+    }
+  } by {
+    either_way_round(calendar, a, b)
+  }
+}
+
+pub proof fn nothing_to_name(calendar: Calendar, clues: [Clue]) {
+  require can_all_be_true(calendar, clues)
+  claim names_contradictions(calendar, clues, [])
+
+  prove every history: History {
+    every a in clues {
+      every b in clues {
+        if explains(calendar, history, clues) and a.number <= b.number {
+          not contradict(calendar, a, b)
+        }
+      }
+    }
+  } by {
+    true_examples_agree(calendar, history, a, b)
+  }
+}
+
+proof fn true_examples_agree(calendar: Calendar, history: History, a: Clue, b: Clue) {
+  require histories.could_happen(calendar, history.printed), a.number <= b.number
+  require histories.is_true(calendar, history, a), histories.is_true(calendar, history, b)
+  claim not contradict(calendar, a, b)
+
+  histories.clues_follow(calendar, history, a, b)
+  prove allows(calendar, a, history.at(a.number)) and allows(calendar, b, history.at(b.number))
+}
+
+proof fn examples_are_enough(calendar: Calendar, clues: [Clue], dated: [Clue], found: [Conflict]) {
+  require every clue in clues { clue.fact is not :dated(_) or dated.has(clue) }
+  require names_contradictions(calendar, dated, found)
+  claim names_contradictions(calendar, clues, found)
+}
+
+pub proof fn real_among_more(calendar: Calendar, clues: [Clue], more: [Clue], found: [Conflict]) {
+  require every clue in clues { more.has(clue) }
+  require every conflict in found { is_real(calendar, clues, conflict) }
+  claim every conflict in found { is_real(calendar, more, conflict) }
+}
+
+proof fn one_more_culprit(
+  calendar: Calendar,
+  clues: [Clue],
+  needed: [Clue],
+  untried: Int,
+  last: Int,
+) {
+  require 0 <= last < untried <= clues.size
+  require can_all_be_true(calendar, clues[..last] + needed)
+  require not can_all_be_true(calendar, clues[..last + 1] + needed)
+  require every at in 0..needed.size {
+    can_all_be_true(calendar, clues[..untried] + needed.without(at))
+  }
+
+  claim not can_all_be_true(calendar, clues[..last] + ([clues[last]] + needed))
+  claim every at in 0..=needed.size {
+    can_all_be_true(calendar, clues[..last] + ([clues[last]] + needed).without(at))
+  } by {
+    rest = clues[..last] + ([clues[last]] + needed).without(at)
+    if at == 0 {
+      fewer_agree(calendar, clues[..last] + needed, rest)
+    } else {
+      prove rest == clues[..last + 1] + needed.without(at - 1)
+      fewer_agree(calendar, clues[..untried] + needed.without(at - 1), rest)
+    }
+  }
+
+  prove clues[..last] + ([clues[last]] + needed) == clues[..last + 1] + needed
+}
