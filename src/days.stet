@@ -14,6 +14,8 @@ pub fn Span.has(self, day: Day) -> Bool { @first <= day <= @last }
 pub fn Span.is_one_day(self) -> Bool { @first == @last }
 
 pub fn Span.describe(self) -> Text {
+  claim not result.has('[')
+
   if @is_one_day() { "{date_of(@first)}" } else { "{date_of(@first)} to {date_of(@last)}" }
 }
 

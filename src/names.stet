@@ -2,13 +2,50 @@
 //
 // A filed name ends with a tag that spells the scan's first path. So no two scans get the same
 // name, and a later run can find a scan from its note without keeping a record of its moves.
+part proofs/names
+
 import time
 import ./days { Span }
 import ./notes { Note }
 import ./papers { Run }
 
-// Different paths always have different tags.
+// The path with no slashes, written in a way that can be undone.
+spec fn flattened(file: [u8]) -> [u8] {
+  file.replace("%", "%25").replace("~", "%7E").replace("/", "~")
+}
+
+pub spec fn tag_for(file: [u8]) -> [u8] {
+  opaque
+  flat = flattened(file)
+  if flat.find_last('.') is some(dot)
+      and every b in flat[dot + 1..] { b.is_letter() or b.is_digit() } {
+    return ['['] + flat[..dot] + [']'] + flat[dot..]
+  }
+
+  ['['] + flat + [']']
+}
+
+// From its first bracket on, the path is this file's tag.
+pub spec fn is_name_for(path: [u8], file: [u8]) -> Bool {
+  opaque
+  path.find('[') is some(at) and path[at..] == tag_for(file)
+}
+
+// No two scans get the same tag, or the same name.
+pub proof fn names_differ(a: [u8], b: [u8], path: [u8]) {
+  require a != b
+  claim tag_for(a) != tag_for(b)
+  claim not (is_name_for(path, a) and is_name_for(path, b))
+
+  tag_reads_back(a)
+  tag_reads_back(b)
+  flattening_is_undone(a)
+  flattening_is_undone(b)
+}
+
 pub fn tag_of(file: Str) -> Text {
+  claim result.bytes == tag_for(file) and result.starts_with("[")
+
   flat = file.replace("%", "%25").replace("~", "%7E").replace("/", "~")
   (stem, after_dot) = flat.cut_last('.')
   if after_dot is some(extension) and extension.bytes.all(b => b.is_letter() or b.is_digit()) {
@@ -28,6 +65,8 @@ pub fn tag_in(path: Str) -> Str? {
 }
 
 pub fn filed_path(run: Run, note: Note, dates: Span) -> Text {
+  claim note.file is some(its) and is_name_for(result, its)
+
   file = note.file else panic("only a note on a scan is filed")
   var words: List<Text> = [dates.describe()]
   if not run.name.is_empty() { words.push(run.name) }
@@ -37,11 +76,17 @@ pub fn filed_path(run: Run, note: Note, dates: Span) -> Text {
     words.push("solution {number}")
   }
 
-  words.push(tag_of(file))
-  "{run.paper}/{years_of(dates)}/{words.join(" ")}"
+  proof joined_lacks(words, " ", '[')
+  start = "{run.paper}/{years_of(dates)}/{words.join(" ")} "
+  prove not start.has('[')
+  tag = tag_of(file)
+  prove (start + tag).find('[') == start.size
+  start + tag
 }
 
 fn years_of(dates: Span) -> Text {
+  claim not result.has('[')
+
   first = days.date_of(dates.first).year.zero_pad(4)
   last = days.date_of(dates.last).year.zero_pad(4)
   if first == last { first } else { "{first}-{last}" }

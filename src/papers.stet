@@ -8,9 +8,12 @@ import ./mistakes { BadFile, BadLine, Mistake }
 
 pub const file_name = "papers.txt"
 
+// A name becomes part of each scan's path, where the first bracket starts the scan's tag.
+pub type Name = Text where not it.has('[')
+
 pub data Run {
-  paper: Text,
-  name: Text = "",  // This is empty for a paper that has no `run` lines.
+  paper: Name,
+  name: Name = "",  // This is empty for a paper that has no `run` lines.
   schedule: Schedule = Schedule {},
   solution_lag: Number = 1,  // Puzzle n's solution is printed with puzzle n + solution_lag.
   line: Int,
@@ -58,7 +61,7 @@ fn read_line(edit papers: List<Paper>, content: Str, line: Int) {
     is_repeated = papers.any(paper => is_same_name(paper.common.paper, rest))
 
     // The section starts even if its name is refused, or each of its lines would be a mistake too.
-    papers.push(Paper { common: Run { paper: rest, line } })
+    papers.push(Paper { common: Run { paper: Name.of(rest) else "", line } })
     return check_name(rest, is_repeated)
   }
 
