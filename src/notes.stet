@@ -32,13 +32,27 @@ fn Row.get(self, column: Column) -> Str? {
   if cell.is_empty() { none } else { cell }
 }
 
+// No file has two notes.
+pub spec fn files_differ(notes: [Note]) -> Bool {
+  every a in 0..notes.size {
+    every b in a + 1..notes.size { notes[a].file is none or notes[a].file != notes[b].file }
+  }
+}
+
 pub fn parse(text: Str, runs: [Run]) -> List<Note> {
+  claim if succeeds { files_differ(result) }
+
   var reader = csv.reader(text, csv.guess_separator(text.cut('\n').0))
   var notes = List<Note>(), found = List<Mistake>(), files = Set<Text>()
   {
     if not reader.next() { fail BadLine { message: "expected a row of column names" } }
     columns = read_header(reader.row)
     while reader.next() {
+      invariant files_differ(notes)
+      invariant every earlier in notes {
+        if earlier.file is some(file) { files.has(file) }
+      }
+
       if reader.row.all(cell => cell.is_blank()) { continue }
       {
         note = read_note(row_of(columns, reader.row), runs, reader.line)
