@@ -1,14 +1,121 @@
 // Reads a collection's folder, and works out what should be done there.
+part proofs/collection
+
 import io
-import ./dating { RunConflict }
+import ./calendar { Calendar, is_calendar_of }
+import ./conflicts
+import ./dating { Grounds, RunConflict, Verdict, are_dates_of, are_grounds_of, is_said }
+import ./evidence { Clue, contradict }
+import ./histories
 import ./notes { Note }
 import ./papers { Run }
-import ./plan { Plan }
+import ./plan { Listing, Plan, Scan }
 
-pub data Collection { runs: List<Run>, notes: List<Note>, conflicts: List<RunConflict>, plan: Plan }
+// Whatever is previewed, indexed or renamed comes from one of these, so the rules are claimed here.
+pub type Collection {
+  pub readonly runs: List<Run>,
+  pub readonly notes: List<Note>,
+  pub readonly conflicts: List<RunConflict>,
+  pub readonly plan: Plan,
+  listing: ProofOnly<Listing>,
+}
+  // There's a scan for each note on a file.
+  claim @plan.scans.map(scan => scan.note) == @notes.filter(note => note.file is not none)
+  claim every scan in @plan.scans { scan.note.file == scan.file }
+
+  // Rule 1: a scan has the range that its run's evidence leaves its own note.
+  claim every run, details in @runs {
+    have_their_ranges(details, run, @notes, @conflicts, @plan.scans)
+  }
+  claim every scan in @plan.scans {
+    scan.dates is none or (scan.note.run is some(run) and run < @runs.size)
+  }
+
+  // Rule 2: within a run, a higher number's range starts later and ends later.
+  claim every a in @plan.scans {
+    every b in @plan.scans { are_in_order(a, b) }
+  }
+
+  // Rule 3: conflicting examples are named, and the scans between them aren't moved.
+  claim every run, details in @runs {
+    conflicts_hold_scans(details, run, @notes, @conflicts, @plan.scans)
+  }
+
+  // Rule 4: each scan goes to a free name of its own.
+  claim plan.are_right_actions(@runs, @notes, @listing, @plan.scans)
+  claim plan.moves_are_apart(@plan.scans)
+
+spec fn have_their_ranges(
+  details: Run,
+  run: Int,
+  all_notes: [Note],
+  reported: [RunConflict],
+  scans: [Scan],
+) -> Bool {
+  opaque
+  any grounds: Grounds {
+    are_grounds_of(details.schedule, all_notes, run, reported, grounds) and every scan in scans {
+      scan.note.run != run or are_dates_of(grounds, scan.note, scan.dates)
+    }
+  }
+}
+
+spec fn are_in_order(a: Scan, b: Scan) -> Bool {
+  opaque
+  (some(low), some(high)) = (a.note.printed_with, b.note.printed_with) else return true
+  (some(earlier), some(later)) = (a.dates, b.dates) else return true
+  if a.note.run != b.note.run or low >= high { return true }
+
+  earlier.first < later.first and earlier.last < later.last
+}
+
+spec fn conflicts_hold_scans(
+  details: Run,
+  run: Int,
+  all_notes: [Note],
+  reported: [RunConflict],
+  scans: [Scan],
+) -> Bool {
+  opaque
+  any calendar: Calendar {
+    is_calendar_of(details.schedule, calendar) and every a: Clue {
+      every b: Clue {
+        if is_said(all_notes, run, a)
+            and is_said(all_notes, run, b)
+            and a.number <= b.number
+            and contradict(calendar, a, b) {
+          is_reported(reported, run, a)
+            and is_reported(reported, run, b)
+            and stay_put(scans, run, a.number, b.number)
+        }
+      }
+    }
+  }
+}
+
+spec fn is_reported(reported: [RunConflict], run: Int, clue: Clue) -> Bool {
+  any found in reported { found.run == run and found.conflict.clues.has(clue) }
+}
+
+spec fn stay_put(scans: [Scan], run: Int, low: Int, high: Int) -> Bool {
+  every scan in scans {
+    if scan.note.run == run and scan.note.printed_with is some(number) and low <= number <= high {
+      scan.dates is none and scan.action is not :move(_, _)
+    }
+  }
+}
 
 pub fn survey(folder: io.Folder) -> Collection {
   claim never uses files except [files.read]
+
+  // No run or note is left out.
+  claim if succeeds {
+    last papers.parse returned all_runs and identical(all_runs, result.runs)
+  }
+
+  claim if succeeds {
+    last notes.parse returned parsed and identical(parsed, result.notes)
+  }
 
   runs = papers.parse(folder.read_text(papers.file_name))
   all_notes = notes.parse(folder.read_text(notes.file_name), runs)
@@ -16,7 +123,14 @@ pub fn survey(folder: io.Folder) -> Collection {
   entries = folder.walk("", below => not plan.is_hidden(below))
   listing = Map.of(entries, entry => (entry.name, entry.stat.kind))
   filing = plan.make(runs, all_notes, dated.verdicts, listing)
-  Collection { runs, notes: all_notes, conflicts: dated.conflicts, plan: filing }
+  proof rules_reach_scans(runs, all_notes, dated.conflicts, dated.verdicts, filing.scans)
+  Collection {
+    runs,
+    notes: all_notes,
+    conflicts: dated.conflicts,
+    plan: filing,
+    listing: proof_only(listing),
+  }
 }
 
 pub fn Collection.needs_attention(self) -> Bool {

@@ -114,3 +114,28 @@ pub spec fn history_of(calendar: Calendar, clues: [Clue], positions: [Int]) -> H
   if clues.is_empty() { return History { first: 0, printed: [] } }
   history_until(calendar, clues, positions, clues.size - 1)
 }
+
+// A higher number's range starts later and ends later.
+pub proof fn higher_falls_later(
+  calendar: Calendar,
+  clues: [Clue],
+  low: Int,
+  earlier: Span,
+  high: Int,
+  later: Span,
+) {
+  require is_range_of(calendar, clues, low, earlier),
+    is_range_of(calendar, clues, high, later),
+    low < high
+  claim earlier.first < later.first and earlier.last < later.last
+
+  prove every history: History {
+    if explains(calendar, history, clues) {
+      day_in(calendar, history, low) is some(a)
+        and day_in(calendar, history, high) is some(b)
+        and a < b
+    }
+  } by {
+    issues_are_reached(calendar, history.printed, low - history.first, high - history.first)
+  }
+}

@@ -1,0 +1,126 @@
+// Lemmas that carry the rules from a run's notes over to its scans.
+part of collection
+
+proof fn rules_reach_scans(
+  all_runs: [Run],
+  all_notes: [Note],
+  reported: [RunConflict],
+  verdicts: [Verdict],
+  scans: [Scan],
+) {
+  require verdicts.size == all_notes.size
+  require every run, details in all_runs {
+    dating.is_run_dated(details.schedule, all_notes, run, reported, verdicts)
+  }
+
+  require every index, note in all_notes {
+    (note.run is some(run) and run < all_runs.size) or verdicts[index] == :undated(:no_run)
+  }
+
+  require every scan in scans {
+    any index in 0..all_notes.size {
+      scan.note == all_notes[index] and scan.dates == verdicts[index].dates()
+    }
+  }
+
+  require every scan in scans {
+    if scan.action is :move(_, _) { scan.dates is not none }
+  }
+
+  claim every run, details in all_runs {
+    have_their_ranges(details, run, all_notes, reported, scans)
+  }
+
+  claim every scan in scans {
+    scan.dates is none or (scan.note.run is some(run) and run < all_runs.size)
+  }
+
+  claim every a in scans {
+    every b in scans { are_in_order(a, b) }
+  } by {
+    if a.note.run is some(run) and run < all_runs.size {
+      ranges_rise(all_runs[run], run, all_notes, reported, scans, a, b)
+    }
+  }
+
+  claim every run, details in all_runs {
+    conflicts_hold_scans(details, run, all_notes, reported, scans)
+  } by {
+    disputes_hold_scans(details, run, all_notes, reported, scans)
+  }
+
+  prove every run, details in all_runs {
+    have_their_ranges(details, run, all_notes, reported, scans)
+  }
+
+  prove every scan in scans {
+    scan.dates is none or (scan.note.run is some(run) and run < all_runs.size)
+  }
+}
+
+proof fn ranges_rise(
+  details: Run,
+  run: Int,
+  all_notes: [Note],
+  reported: [RunConflict],
+  scans: [Scan],
+  a: Scan,
+  b: Scan,
+) {
+  require have_their_ranges(details, run, all_notes, reported, scans)
+  require scans.has(a), scans.has(b), a.note.run == run
+  claim are_in_order(a, b)
+
+  prove every grounds: Grounds {
+    if are_dates_of(grounds, a.note, a.dates) and are_dates_of(grounds, b.note, b.dates) {
+      are_in_order(a, b)
+    }
+  } by {
+    if (a.note.printed_with, b.note.printed_with, a.dates, b.dates)
+          is (some(low), some(high), some(earlier), some(later))
+        and low < high {
+      histories.higher_falls_later(grounds.calendar, grounds.trusted, low, earlier, high, later)
+    }
+  }
+}
+
+proof fn disputes_hold_scans(
+  details: Run,
+  run: Int,
+  all_notes: [Note],
+  reported: [RunConflict],
+  scans: [Scan],
+) {
+  require have_their_ranges(details, run, all_notes, reported, scans)
+  require every scan in scans {
+    if scan.action is :move(_, _) { scan.dates is not none }
+  }
+
+  claim conflicts_hold_scans(details, run, all_notes, reported, scans)
+
+  prove every grounds: Grounds {
+    if are_grounds_of(details.schedule, all_notes, run, reported, grounds) and every scan in scans {
+      scan.note.run != run or are_dates_of(grounds, scan.note, scan.dates)
+    } {
+      conflicts_hold_scans(details, run, all_notes, reported, scans)
+    }
+  } by {
+    prove is_calendar_of(details.schedule, grounds.calendar)
+    prove every a: Clue {
+      every b: Clue {
+        if is_said(all_notes, run, a)
+            and is_said(all_notes, run, b)
+            and a.number <= b.number
+            and contradict(grounds.calendar, a, b) {
+          is_reported(reported, run, a)
+            and is_reported(reported, run, b)
+            and stay_put(scans, run, a.number, b.number)
+        }
+      }
+    } by {
+      prove grounds.clues.has(a) and grounds.clues.has(b)
+      prove conflicts.is_named(grounds.conflicts, a) and conflicts.is_named(grounds.conflicts, b)
+      prove conflicts.is_covered(grounds.conflicts, a.number, b.number)
+    }
+  }
+}
