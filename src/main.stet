@@ -18,6 +18,15 @@ claim never uses files except [
   io.Folder.remove_folder_if_empty,
 ]
 
+// A file is only renamed by a move in the plan whose preview has just been printed.
+claim before io.Folder.rename_new(_, from, to, _, _) {
+  last report.preview(shown) returned text
+    and (last io.write_stdout(output) returned _ and output == text.bytes)
+    and any scan in shown.plan.scans {
+      scan.action is :move(source, target) and source == from and target == to
+    }
+}
+
 // Dates the crossword scans in FOLDER, from the papers.txt and notes.csv that it holds.
 data Options { command: Command }
 
@@ -69,6 +78,13 @@ fn index(path: Path) -> Exit {
 }
 
 fn rename(path: Path) -> Exit {
+  // Unless it says that it's unfinished, it has made every move in the plan that it showed.
+  claim if succeeds and result is not :unfinished {
+    last report.preview(shown) returned _ and every scan in shown.plan.scans {
+      if scan.action is :move(from, to) { moves.is_made(from, to) }
+    }
+  }
+
   folder = io.Folder.open_to_edit(path)
   _lock = folder.lock()
   found = collection.survey(folder)

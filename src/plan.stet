@@ -59,7 +59,8 @@ spec fn is_only_at(noted: Set<Text>, listing: Listing, file: Text, path: Text) -
 // Whether this is the name that the scan's own note and dates give it.
 spec fn is_filed_path(runs: [Run], note: Note, dates: Span?, path: Text) -> Bool {
   opaque
-  note.run is some(run)
+  note.file is not none
+    and note.run is some(run)
     and run < runs.size
     and dates is some(span)
     and path == names.filed_path(runs[run], note, span)
