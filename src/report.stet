@@ -65,13 +65,25 @@ data Group { conflict: Conflict, is_merged: Bool = false }
 
 // One mistyped date can contradict every other example, and is easiest to spot at the head of them.
 fn grouped(conflicts: [Conflict]) -> List<Group> {
+  // Grouping loses no clue that a conflict names.
+  claim every conflict in conflicts {
+    every clue in conflict.clues {
+      any group in result { group.conflict.clues.has(clue) }
+    }
+  }
+
   var mentions = Map<Clue, Int>()
   for conflict in conflicts {
     for clue in conflict.clues { mentions.increment(clue) }
   }
 
   var groups = List<Group>(), pairs = Map<Clue, List<Conflict>>()
-  for conflict in conflicts {
+  for at, conflict in conflicts {
+    invariant every done in conflicts[..at] {
+      (any group in groups { group.conflict == done })
+        or any key: Clue { pairs.get(key) is some(its) and its.has(done) }
+    }
+
     if conflict.clues is [a, b] {
       shared = if mentions[b] > mentions[a] { b } else { a }
       pairs.get_or_insert(shared, []).push(conflict)
@@ -80,16 +92,35 @@ fn grouped(conflicts: [Conflict]) -> List<Group> {
     }
   }
 
-  for shared, its_pairs in pairs { groups.push(merged(shared, its_pairs)) }
+  for shared, its_pairs in pairs {
+    invariant every conflict in conflicts {
+      (any group in groups { names_all_of(group.conflict, conflict) }) or any key: Clue {
+        _rest.has(key) and pairs.get(key) is some(its) and its.has(conflict)
+      }
+    }
+
+    groups.push(merged(shared, its_pairs))
+  }
+
   groups.sorted_by(group => group.conflict.first)
 }
 
+spec fn names_all_of(whole: Conflict, part: Conflict) -> Bool {
+  every clue in part.clues { whole.clues.has(clue) }
+}
+
 fn merged(shared: Clue, pairs: [Conflict]) -> Group {
+  claim every pair in pairs { names_all_of(result.conflict, pair) }
+
   var conflict = copy pairs[0]
   if pairs.size == 1 { return Group { conflict } }
 
   conflict.clues = [shared]
-  for pair in pairs.sorted_by(each => (each.first, each.last)) {
+  in_order = pairs.sorted_by(each => (each.first, each.last))
+  for at, pair in in_order {
+    invariant conflict.clues.has(shared)
+    invariant every done in in_order[..at] { names_all_of(conflict, done) }
+
     conflict.first = min(conflict.first, pair.first)
     conflict.last = max(conflict.last, pair.last)
     conflict.clues.extend(pair.clues.filter(clue => clue != shared))
