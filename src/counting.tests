@@ -94,11 +94,7 @@ fn histories(kinds: [DayKind]) -> List<List<Int>> {
   found
 }
 
-test "the ranges are those found by trying every history" (
-  kinds: [DayKind; 11],
-  hints: [(Small, Hint); 3],
-  mentions_previous: Bool,
-) {
+fn compare_with_histories(kinds: [DayKind], hints: [(Small, Hint)], mentions_previous: Bool) {
   var calendar = Calendar.new(), clues = List<Clue>()
   for day, kind in kinds {
     if kind is not :closed { calendar.add(Issue { day, is_sure: kind is :sure }) }
@@ -124,5 +120,29 @@ test "the ranges are those found by trying every history" (
   for i, range in spans else [] {
     expect possible.map(dates => dates[i]).min() == range.first
     expect possible.map(dates => dates[i]).max() == range.last
+  }
+}
+
+test "the ranges are those found by trying every history" (
+  kinds: [DayKind; 11],
+  hints: [(Small, Hint); 3],
+  mentions_previous: Bool,
+) {
+  compare_with_histories(kinds, hints, mentions_previous)
+}
+
+// Random clues seldom agree, so this tries all the pairs that a five-day calendar has room for.
+test "so are those of any two clues, in any short calendar" {
+  var calendars: List<List<DayKind>> = [[]]
+  for _ in 0..5 {
+    calendars = calendars.flat_map(kinds => DayKind.all.map(kind => kinds + [kind]))
+  }
+
+  first = each(Hint.between(0, 0), :between(1, 1), :yesterday)
+  second = each(Hint.nothing, :between(3, 1), :monday_or_friday, :yesterday)
+  for kinds in calendars {
+    for step in 0..=3 {
+      compare_with_histories(kinds, [(0, first), (step, second)], false)
+    }
   }
 }

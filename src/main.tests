@@ -226,3 +226,124 @@ test "puzzles are linked to their solutions, wherever those are" with scenarios 
     expect run_command("index c") == CommandResult { exit_code: 1, stdout }
   })
 }
+
+test "each kind of conflict is shown with its clues, under its own paper" with scenarios {
+  rows = """
+    ,Echo,10,1930-03-13
+    ,Echo,13,,tue
+    ,Echo,15,1930-03-19
+    ,Globe,10,1930-03-09
+    ,Globe,20,1930-12-31
+    ,Globe,21
+    """
+  stdout = """
+    Conflict in Echo from No 10 to No 15. By its calendar, these can't all be right:
+      notes.csv line 2: No 10 is dated 1930-03-13
+      notes.csv line 3: No 13 appeared on a Tuesday
+      notes.csv line 4: No 15 is dated 1930-03-19
+
+    Conflict in Globe at No 10. By its calendar, this can't be right:
+      notes.csv line 5: No 10 is dated 1930-03-09
+
+    Conflict in Globe from No 20 to No 21. By its calendar, these can't all be right:
+      notes.csv line 6: No 20 is dated 1930-12-31
+      notes.csv line 7: there was a No 21
+
+    0 to rename, 0 already filed, 0 not moved.
+
+    """
+  with_collection(rows, [], () => {
+    write_file("c/papers.txt", two_papers)
+    expect run_command("preview c") == CommandResult { exit_code: 1, stdout }
+  })
+}
+
+const two_papers = "paper Echo\ndays mon-sat 1930\npaper Globe\ndays mon-sat 1930\n"
+
+test "the index only links a puzzle to a solution from its own paper" with scenarios {
+  rows =
+    "a,Echo,10,1930-03-06\nb,Globe,11,1930-03-07,,10\nc,Globe,10,1930-03-06\nd,Echo,,1930-03-07,,10"
+  stdout = """
+    file,paper,run,number,earliest,latest,now_at,solution_at
+    a,Echo,,10,1930-03-06,1930-03-06,a,d
+    b,Globe,,11,1930-03-07,1930-03-07,b,
+    c,Globe,,10,1930-03-06,1930-03-06,c,b
+    d,Echo,,,1930-03-07,1930-03-07,d,
+
+    """
+  with_collection(rows, ["a", "b", "c", "d"], () => {
+    write_file("c/papers.txt", two_papers)
+    expect run_command("index c") == CommandResult { stdout }
+  })
+}
+
+// Returns what each file in the collection holds, by its path.
+fn files_on_disk() -> Map<Text, Text> {
+  var found = Map<Text, Text>()
+  main_host().edit_disk(
+    disk => for path, bytes in disk.files {
+      if path.strip_prefix("c/") is some(inside) { found[inside] = bytes.utf8_lossy() }
+    }
+  )
+
+  found
+}
+
+// Returns the files as they'd be if the moves in this preview were made by hand.
+fn after_moves_in(preview: Str, before: Map<Text, Text>) -> Map<Text, Text> {
+  var files = copy before, folder = ""
+  for line in preview.lines() {
+    if not line.starts_with(" ") { folder = line }
+    (name, some(from)) = line.trim().cut_text("  <- ") else continue
+    expect not files.has(folder + name)
+    files[folder + name] = files.swap_remove(from) else panic("{from} isn't there")
+  }
+
+  files
+}
+
+// These are easy to mix up, with each other or with a filed name.
+const awkward_names: [Text; 6] = [
+  "a.jpg",
+  "box/a.jpg",
+  "box~a.jpg",
+  "[a].jpg",
+  "Echo/1930/a.jpg",
+  "Echo/1930/1930-03-06 No 10 [a].jpg",
+]
+
+type Serial = Int where 10 <= it <= 14
+type MarchDay = Int where 6 <= it <= 13
+data Row { is_globe: Bool, number: Serial, day: MarchDay?, is_left_out: Bool }
+
+fn notes_on(rows: [Row]) -> Text {
+  var text = copy header
+  for at, row in rows {
+    if row.is_left_out { continue }
+    date = if row.day is some(day) { "1930-03-{day.zero_pad(2)}" } else { "" }
+    text.add(
+      "{awkward_names[at]},{if row.is_globe { "Globe" } else { "Echo" }},{row.number},{date}\n"
+    )
+  }
+
+  text
+}
+
+test "as the notes change, each rename does just what its preview showed" (rounds: [[Row; 6]; 3])
+    with scenarios {
+  with_collection("", awkward_names, () => {
+    write_file("c/papers.txt", two_papers)
+    for rows in rounds {
+      write_file("c/notes.csv", notes_on(rows))
+      before = files_on_disk()
+      expect before.size == awkward_names.size + 2
+      preview = run_command("preview c")
+      expect preview.exit_code <= 1 and run_command("index c").exit_code == preview.exit_code
+      expect files_on_disk() == before
+
+      expect run_command("rename c")
+        == CommandResult { ..preview, stdout: preview.stdout + "Done.\n" }
+      expect files_on_disk() == after_moves_in(preview.stdout, before)
+    }
+  })
+}

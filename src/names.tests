@@ -30,3 +30,23 @@ test "every short path has a tag of its own, which is found in its filed name" {
     }
   }
 }
+
+test "a filed scan is found again, whatever its dates and its names" (
+  run: Run,
+  file: Text,
+  number: Size?,
+  solution: Size?,
+  dates: Span,
+) {
+  // papers.txt refuses a name with a slash.
+  if run.paper.has('/') or run.name.has('/') { return }
+
+  path = filed_path(run, Note { line: 2, file, number, solution }, dates)
+  expect tag_in(path) == tag_of(file)
+
+  [paper, years, name] = path.split('/').list() else panic("a filed path has three parts")
+  first = "{days.date_of(dates.first)}"
+  last = "{days.date_of(dates.last)}"
+  expect paper == run.paper and years.starts_with(first[..4]) and years.ends_with(last[..4])
+  expect name.starts_with(if first == last { "{first} " } else { "{first} to {last} " })
+}
