@@ -55,14 +55,18 @@ pub spec fn is_real(calendar: Calendar, clues: [Clue], conflict: Conflict) -> Bo
 }
 
 // A dated example, with the positions of the first and last issue that its date allows.
-data Example { clue: Clue, span: Span, first: Int, last: Int }
+data Example { clue: Clue, first: Int, last: Int }
+
+fn Example.span(self) -> Span {
+  :dated(span) = @clue.fact else panic("an example is dated")
+  span
+}
 
 fn Example.has_issue(self) -> Bool { @first <= @last }
 
 spec fn is_placed(calendar: Calendar, example: Example) -> Bool {
-  span = example.span
-  example.clue.fact == :dated(span)
-    and 0 <= example.first <= calendar.issues.size
+  :dated(span) = example.clue.fact else return false
+  0 <= example.first <= calendar.issues.size
     and -1 <= example.last < calendar.issues.size
     and every at in 0..calendar.issues.size {
       (at >= example.first) == (calendar.issues[at].day >= span.first)
@@ -75,12 +79,7 @@ fn example_of(calendar: Calendar, clue: Clue) -> Example? {
   claim if result is some(example) { example.clue == clue and is_placed(calendar, example) }
 
   :dated(span) = clue.fact else return none
-  Example {
-    clue,
-    span,
-    first: calendar.first_from(span.first),
-    last: calendar.last_until(span.last),
-  }
+  Example { clue, first: calendar.first_from(span.first), last: calendar.last_until(span.last) }
 }
 
 fn examples_in(calendar: Calendar, clues: [Clue]) -> List<Example> {
@@ -99,22 +98,25 @@ fn examples_in(calendar: Calendar, clues: [Clue]) -> List<Example> {
 // Whether there are too few or too many issues between two examples.
 fn clash(calendar: Calendar, earlier: Example, later: Example) -> Bool {
   gap = later.clue.number - earlier.clue.number
+  if gap == 0 or earlier.first + gap > later.last { return clash_closely(calendar, earlier, later) }
+
+  calendar.sure_between(earlier.last, later.first) >= gap
+}
+
+// The rare case, kept out of the loop over all the pairs: one number, or seemingly too few issues.
+fn clash_closely(calendar: Calendar, earlier: Example, later: Example) -> Bool {
+  gap = later.clue.number - earlier.clue.number
   if gap == 0 {
     if earlier.has_issue() and later.has_issue() {
       return earlier.last < later.first or later.last < earlier.first
     }
 
-    return earlier.span.last < later.span.first or later.span.last < earlier.span.first
-  }
-
-  issues = later.last - earlier.first + 1
-  if issues > gap {
-    return calendar.sure_between(earlier.last, later.first) >= gap
+    return earlier.span().last < later.span().first or later.span().last < earlier.span().first
   }
 
   // An example that falls on no issue doesn't take one from the numbers between.
-  issues < gap - 1 + Int(earlier.has_issue()) + Int(later.has_issue())
-    or later.span.last <= earlier.span.first
+  later.last - earlier.first + 1 < gap - 1 + Int(earlier.has_issue()) + Int(later.has_issue())
+    or later.span().last <= earlier.span().first
     or calendar.sure_between(earlier.last, later.first) >= gap
 }
 

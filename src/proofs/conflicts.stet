@@ -13,8 +13,8 @@ proof fn contradictions_clash(calendar: Calendar, earlier: Example, later: Examp
   claim clash(calendar, earlier, later) == contradict(calendar, earlier.clue, later.clue)
 
   gap = later.clue.number - earlier.clue.number
-  prove evidence.has_issue(calendar, earlier.span) == earlier.has_issue()
-  prove evidence.has_issue(calendar, later.span) == later.has_issue()
+  prove evidence.has_issue(calendar, earlier.span()) == earlier.has_issue()
+  prove evidence.has_issue(calendar, later.span()) == later.has_issue()
   if earlier.has_issue() and later.has_issue() {
     // Unless they clash, the examples could be at these positions.
     from = min(earlier.last, later.last - gap)
@@ -26,12 +26,12 @@ proof fn contradictions_clash(calendar: Calendar, earlier: Example, later: Examp
   } else {
     counts_by_position(
       calendar.issues,
-      earlier.span.first,
-      later.span.last,
+      earlier.span().first,
+      later.span().last,
       earlier.first,
       later.last + 1,
     )
-    sure_by_position(calendar, earlier.span.last, later.span.first, earlier.last, later.first)
+    sure_by_position(calendar, earlier.span().last, later.span().first, earlier.last, later.first)
   }
 }
 
