@@ -34,6 +34,7 @@
 - A scan that was filed and is then caught in a conflict keeps the name that it has.
 - `solution_day` with no `solution` is about the previous solution. "Saturday's solution" only says
   that the puzzle appeared on a Saturday, and not which one.
+- A "yesterday" still counts when a conflict covers the previous puzzle, unless it names that note.
 - A clipping with only a solution is dated as the puzzle that it was printed with, by
   `solution-lag`. One with no number at all goes by its own date and weekday.
 - A mistake in either file, even an unknown column, stops everything, since the lost evidence could
@@ -43,4 +44,4 @@
   a name of its own. A new scan with an old name causes that, and so can a power cut in a rename.
 - Links aren't followed or moved, and hidden folders aren't searched.
 - A folder of a paper or a year is removed when its last scan moves on. The folders that the scans
-  first came from are kept.
+  first came from are kept, unless one is also such a folder.

@@ -62,20 +62,42 @@ and `paper` have to be there, and a cell is left blank for what you don't know.
 | `comment` | Anything you like |
 
 ## What's proved, and what's tested
-Proved, for a run's calendar and clues:
-- A range has every date that the evidence allows, and the evidence allows both of its ends. So a
-  date is exact just when only one is left. If there's a conflict, that's of the undisputed evidence.
-- A higher number's range starts later and ends later.
-- Two dated examples that contradict each other are both put in a conflict, and no number from one
-  to the other gets a date. Evidence that all agrees never causes a conflict.
+The proofs start from the schedules, the notes and the list of files as they were read. They end at
+the calls that rename, and say nothing of a run that panics. src/collection.stet has the main
+claims, and src/histories.stet says what it means for the evidence to allow a date.
+
+Proved, of the dates:
+- A run's calendar has just the days that its schedule allows, with just the sure ones marked.
+- A scan's range has every date that its run's notes allow it, and they allow both of its ends. So a
+  date is exact just when only one is left. If there's a conflict, that's of the undisputed notes.
+  A scan with no number gets the range of the publishing days that suit its own date and weekday.
+- Within a run, a higher number's range starts later and ends later.
+- Two dated examples that contradict each other are both put in a conflict, and no scan numbered
+  from one to the other gets a date or is moved.
+- A run has a conflict just if its notes can't all be true. Each conflict is either two examples
+  that contradict each other, or clues that can't all be true and have none to spare. It covers only
+  the numbers from its lowest clue to its highest.
+- A numbered scan of a known run gets a range unless a conflict covers its number or names its note.
+- Dating never loops forever. How long it takes isn't proved.
 
 Proved, of the scans:
-- A scan that was given no date is never planned to move, and only planned moves are made.
+- Each note on a file gives one scan. It's only moved if it has dates and is found in just one
+  place, and it goes to a free name that's made from its own note and dates.
+- No two scans get the same name, byte for byte.
+- A dated scan that isn't filed yet is planned to move, unless it's missing, is found twice, isn't a
+  plain file, has something in its way or would get too long a name.
+- A file is only renamed by a move in the plan whose preview has just been printed. `rename` makes
+  every one of those moves, or else ends as unfinished.
 - A puzzle is linked to just the scans whose notes have its run, and its number as their solution.
 - The only changes to the disk are making folders, removing empty ones, and renames that refuse to
   replace a file. `preview` and `index` only read and lock the folder.
 
-Only tested: reading the two files, and turning them into calendars and clues; what each kind of
-clue means, which is compared with trying every history of a short calendar; which hints a conflict
-names, and that clippings outside it still get dates; passing the dates on to the scans; the names,
-the preview and the index; and crashes, power cuts and two runs at once.
+Only tested:
+- Reading the two files, which includes finding a note's run and applying `solution-lag`, and
+  listing the folder.
+- How a name spells its dates and numbers, and that a later run finds a filed scan by its tag.
+- That an example on a day without a puzzle is named by itself, and which reason is given for a scan
+  that has no date.
+- The text of the preview and the index, and the exit codes. Generated collections are renamed, and
+  compared with making their previews' moves by hand.
+- Which empty folders are removed, and crashes, power cuts and two runs at once.
