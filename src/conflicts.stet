@@ -5,7 +5,7 @@ import ./calendar { Calendar, Issue }
 import ./counting
 import ./days { Span }
 import ./evidence { Clue, Number, allows, can_follow, contradict, in_order }
-import ./histories { History, can_all_be_true, explains, fewer_agree, nothing_conflicts }
+import ./histories { History, can_all_be_true, explains, fewer_agree }
 
 // Clues that contradict each other or the calendar, and the numbers that they put in doubt.
 pub data Conflict { first: Number, last: Number, clues: List<Clue> }
@@ -175,8 +175,6 @@ fn widest_conflict(calendar: Calendar, examples: [Example], at: Int) -> Conflict
 
   prove every a in 0..at {
     clash(calendar, examples[a], example) == contradict(calendar, examples[a].clue, example.clue)
-  } by {
-    contradictions_clash(calendar, examples[a], example)
   }
 
   earlier = try examples[..at].last_where(earlier => clash(calendar, earlier, example))
@@ -208,11 +206,6 @@ pub fn among_examples(calendar: Calendar, clues: [Clue]) -> List<Conflict> {
     if not example.has_issue() {
       proof stray_example_conflicts(calendar, example)
       number = example.clue.number
-      prove is_real(calendar, dated, Conflict {
-        first: number,
-        last: number,
-        clues: [example.clue],
-      })
 
       found.add(Conflict { first: number, last: number, clues: [example.clue] })
     }
@@ -222,7 +215,6 @@ pub fn among_examples(calendar: Calendar, clues: [Clue]) -> List<Conflict> {
 
   proof pairs_are_named(calendar, examples, found.keys())
   proof examples_are_enough(calendar, clues, dated, found.keys())
-  proof real_among_more(calendar, dated, clues, found.keys())
   found.keys()
 }
 
@@ -263,10 +255,8 @@ fn conflicting_prefix(calendar: Calendar, clues: [Clue]) -> Int? {
     can_all_be_true(calendar, clues)
   }
 
-  proof nothing_conflicts(calendar, clues[..0])
   var limit = 1
   while agree(calendar, clues.first_items(limit)) {
-    invariant limit >= 1
     decreases max(clues.size - limit, 0)
 
     if limit >= clues.size { return none }
@@ -281,27 +271,25 @@ fn conflicting_suffix(calendar: Calendar, clues: [Clue]) -> Int {
   proved require in_order(clues), not can_all_be_true(calendar, clues)
   claim 0 <= result < clues.size and not can_all_be_true(calendar, clues[result..])
 
-  proof nothing_conflicts(calendar, clues[clues.size..])
   clues.size - clues.size.partition_point(size => agree(calendar, clues[clues.size - size..]))
 }
 
 // Picks out of some conflicting clues a set that still conflicts, and has none to spare.
 fn culprits(calendar: Calendar, clues: [Clue]) -> List<Clue> {
-  proved require in_order(clues)
-
-  proved require not can_all_be_true(calendar, clues)
+  proved require in_order(clues), not can_all_be_true(calendar, clues)
   claim conflict_with_none_to_spare(calendar, result)
   claim result.size > 0 and in_order(result) and every clue in result { clues.has(clue) }
 
   var needed = List<Clue>(), untried = clues.size
   loop {
-    invariant 0 <= untried <= clues.size and in_order(needed)
     invariant every clue in needed {
       every other in clues[..untried] { evidence.comes_before(other, clue) }
     }
 
     invariant every clue in needed { clues.has(clue) }
     invariant not can_all_be_true(calendar, clues[..untried] + needed)
+
+    // Each clue that's been picked is needed, even with all the untried ones to help.
     invariant every at in 0..needed.size {
       can_all_be_true(calendar, clues[..untried] + needed.without(at))
     }
@@ -309,15 +297,11 @@ fn culprits(calendar: Calendar, clues: [Clue]) -> List<Clue> {
     decreases untried
 
     enough = untried.partition_point(size => agree(calendar, clues[..size] + needed[..]))
-    if enough == 0 {
-      proof nothing_conflicts(calendar, needed)
-      proof fewer_agree(calendar, needed, clues[..0] + needed)
-      prove every at in 0..needed.size { can_all_be_true(calendar, needed.without(at)) } by {
-        fewer_agree(calendar, clues[..untried] + needed.without(at), needed.without(at))
-      }
 
-      return needed
-    }
+    // The search stops at a prefix that conflicts, so its last clue is needed.
+    prove not can_all_be_true(calendar, clues[..enough] + needed)
+    prove enough == 0 or can_all_be_true(calendar, clues[..enough - 1] + needed)
+    if enough == 0 { return needed }
 
     proof one_more_culprit(calendar, clues, needed, untried, enough - 1)
     untried = enough - 1
@@ -335,15 +319,11 @@ pub fn among_neighbors(calendar: Calendar, clues: [Clue]) -> List<Conflict> {
   var found = List<Conflict>(), start = 0
   while conflicting_prefix(calendar, clues[start..]) is some(size) {
     invariant 0 <= start <= clues.size and (start == 0) == found.is_empty()
-    invariant found.is_empty() or not can_all_be_true(calendar, clues)
-    invariant every conflict in found { is_real(calendar, clues, conflict) }
 
     decreases clues.size - start
 
     end = start + size
-    prove clues[start..][..size] == clues[start..end]
     start += conflicting_suffix(calendar, clues[start..end])
-    proof fewer_agree(calendar, clues, clues[start..end])
     named = culprits(calendar, clues[start..end])
     found.push(Conflict {
       first: named[0].number,

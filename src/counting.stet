@@ -230,7 +230,6 @@ pub fn narrow(calendar: Calendar, clues: [Clue]) -> List<Span>? {
     last: calendar.issues[latest[i]].day,
   })
 
-  prove explains(calendar, history_of(calendar, clues, earliest), clues)
   prove every i in 0..clues.size { is_range_of(calendar, clues, clues[i].number, spans[i]) } by {
     ends_make_a_range(calendar, clues, earliest, latest, i, spans[i])
   }

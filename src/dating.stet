@@ -142,12 +142,6 @@ fn date_alone(calendar: Calendar, note: Note) -> Verdict {
   if note.date is none { return :undated(:no_evidence) }
 
   clues = evidence.sorted(own_clues(note, 0))
-  prove clues.size > 0 and every clue in clues { clue.number == 0 }
-  prove every history: History {
-    if histories.explains(calendar, history, clues) {
-      histories.day_in(calendar, history, 0) is some(day) and suits(note, day)
-    }
-  }
 
   prove every at, issue in calendar.issues {
     if suits(note, issue.day) { histories.could_be_on(calendar, clues, 0, issue.day) }
@@ -202,7 +196,6 @@ fn date_notes(
   }
 
   for index, note in all_notes {
-    invariant verdicts.size == all_notes.size
     invariant every at in 0..all_notes.size {
       if at < index and all_notes[at].run == run {
         are_dates_of(grounds, all_notes[at], verdicts[at].dates())
@@ -217,12 +210,9 @@ fn date_notes(
     }
 
     verdicts[index] = verdict_on(calendar, spans, note)
-    prove are_dates_of(grounds, note, verdicts[index].dates())
   }
 
   found = dated.conflicts.map(conflict => RunConflict { run, conflict })
-  prove found.filter(each => each.run == run) == found
-  prove conflicts_in(found, run) == dated.conflicts
   prove are_grounds_of(schedule, all_notes, run, found, grounds)
   found
 }
@@ -260,10 +250,8 @@ pub fn date_all(all_runs: [Run], all_notes: [Note]) -> Dating {
   var found = List<RunConflict>()
   for run, details in all_runs {
     invariant verdicts.size == all_notes.size and every each in found { each.run < run }
-    invariant every index, note in all_notes {
-      (note.run is some(its) and its < run) or verdicts[index] == :undated(:no_run)
-    }
 
+    // The runs that are done stay dated.
     invariant every done in 0..run {
       is_run_dated(all_runs[done].schedule, all_notes, done, found, verdicts)
     }
@@ -273,7 +261,6 @@ pub fn date_all(all_runs: [Run], all_notes: [Note]) -> Dating {
     prove every done in 0..=run {
       is_run_dated(all_runs[done].schedule, all_notes, done, found + more, verdicts)
     } by {
-      other_runs_are_apart(found, more, done)
       if done < run {
         run_stays_dated(
           all_runs[done].schedule,

@@ -51,13 +51,6 @@ pub spec fn can_all_be_true(calendar: Calendar, clues: [Clue]) -> Bool {
   any history: History { explains(calendar, history, clues) }
 }
 
-pub proof fn nothing_conflicts(calendar: Calendar, clues: [Clue]) {
-  claim if clues.is_empty() { can_all_be_true(calendar, clues) }
-
-  prove could_happen(calendar, [])
-  prove clues.size > 0 or explains(calendar, History { first: 0, printed: [] }, clues)
-}
-
 pub proof fn fewer_agree(calendar: Calendar, clues: [Clue], fewer: [Clue]) {
   require every clue in fewer { clues.has(clue) }
   claim if can_all_be_true(calendar, clues) { can_all_be_true(calendar, fewer) }
@@ -135,7 +128,5 @@ pub proof fn higher_falls_later(
         and day_in(calendar, history, high) is some(b)
         and a < b
     }
-  } by {
-    issues_are_reached(calendar, history.printed, low - history.first, high - history.first)
   }
 }

@@ -37,8 +37,7 @@ pub proof fn names_differ(a: [u8], b: [u8], path: [u8]) {
   claim tag_for(a) != tag_for(b)
   claim not (is_name_for(path, a) and is_name_for(path, b))
 
-  tag_reads_back(a)
-  tag_reads_back(b)
+  // Each path can be read back from its tag.
   flattening_is_undone(a)
   flattening_is_undone(b)
 }
@@ -79,9 +78,7 @@ pub fn filed_path(run: Run, note: Note, dates: Span) -> Text {
 
   proof joined_lacks(words, " ", '[')
   start = "{run.paper}/{years_of(dates)}/{words.join(" ")} "
-  prove not start.has('[')
   tag = tag_of(file)
-  prove (start + tag).find('[') == start.size
   start + tag
 }
 

@@ -48,7 +48,6 @@ pub fn parse(text: Str, runs: [Run]) -> List<Note> {
     if not reader.next() { fail BadLine { message: "expected a row of column names" } }
     columns = read_header(reader.row)
     while reader.next() {
-      invariant files_differ(notes)
       invariant every earlier in notes {
         if earlier.file is some(file) { files.has(file) }
       }

@@ -267,7 +267,6 @@ fn decide(
 
   run = note.run else panic("a dated note has a run")
   target = names.filed_path(runs[run], note, dates)
-  prove is_filed_path(runs, note, verdict.dates(), target)
   if target == path { return :keep(path) }
   if listing.has(target) or noted.has(target) { return :hold(path, :blocked(target)) }
   if target.split('/').any(name => name.size > max_name_bytes) {

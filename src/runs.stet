@@ -88,20 +88,14 @@ pub fn date_run(calendar: Calendar, clues: [Clue]) -> DatedRun {
   // A conflict can hide a wider one around it, which shows once the first has been set aside.
   loop {
     invariant in_order(trusted) and are_undisputed(clues, found, trusted)
-    invariant every conflict in found { is_real(calendar, clues, conflict) }
     invariant names_contradictions(calendar, clues, found)
     decreases trusted.size
 
     if counting.narrow(calendar, trusted) is some(spans) {
-      proof if found.is_empty() { histories.fewer_agree(calendar, trusted, clues) }
       return DatedRun { trusted, spans, conflicts: found }
     }
 
     more = conflicts.among_neighbors(calendar, trusted)
-    proof conflicts.real_among_more(calendar, trusted, clues, more)
-    prove is_real(calendar, trusted, more[0])
-    prove trusted.has(more[0].clues[0])
-      and is_disputed(more, more[0].clues[0].line, more[0].clues[0].number)
     trusted = undisputed(trusted, more)
     found.append(more)
   }

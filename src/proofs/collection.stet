@@ -48,14 +48,6 @@ proof fn rules_reach_scans(
   } by {
     disputes_hold_scans(details, run, all_notes, reported, scans)
   }
-
-  prove every run, details in all_runs {
-    have_their_ranges(details, run, all_notes, reported, scans)
-  }
-
-  prove every scan in scans {
-    scan.dates is none or (scan.note.run is some(run) and run < all_runs.size)
-  }
 }
 
 proof fn ranges_rise(
@@ -105,7 +97,6 @@ proof fn disputes_hold_scans(
       conflicts_hold_scans(details, run, all_notes, reported, scans)
     }
   } by {
-    prove is_calendar_of(details.schedule, grounds.calendar)
     prove every a: Clue {
       every b: Clue {
         if is_said(all_notes, run, a)
@@ -118,7 +109,6 @@ proof fn disputes_hold_scans(
         }
       }
     } by {
-      prove grounds.clues.has(a) and grounds.clues.has(b)
       prove conflicts.is_named(grounds.conflicts, a) and conflicts.is_named(grounds.conflicts, b)
       prove conflicts.is_covered(grounds.conflicts, a.number, b.number)
     }

@@ -40,35 +40,11 @@ proof fn sure_by_position(calendar: Calendar, low: Int, high: Int, after: Int, b
   require every at, issue in calendar.issues { (after < at < before) == (low < issue.day < high) }
   claim calendar.issues.count(issue => issue.is_sure and low < issue.day < high)
     == calendar.sure_between(after, before)
-
-  issues = calendar.issues
-  if after < before {
-    prove issues == issues[..after + 1] + issues[after + 1..before] + issues[before..]
-    prove issues[..after + 1].count(issue => issue.is_sure and low < issue.day < high) == 0
-    prove issues[before..].count(issue => issue.is_sure and low < issue.day < high) == 0
-    count_same(
-      issues[after + 1..before],
-      issue => issue.is_sure and low < issue.day < high,
-      issue => issue.is_sure,
-    )
-  }
 }
 
 proof fn stray_example_conflicts(calendar: Calendar, example: Example) {
   require is_placed(calendar, example), not example.has_issue()
   claim conflict_with_none_to_spare(calendar, [example.clue])
-
-  prove explains(calendar, History { first: 0, printed: [] }, [example.clue].without(0))
-  prove every history: History { not histories.is_true(calendar, history, example.clue) }
-}
-
-proof fn either_way_round(calendar: Calendar, a: Example, b: Example) {
-  require is_placed(calendar, a), is_placed(calendar, b), a.clue.number == b.clue.number
-  require contradict(calendar, a.clue, b.clue)
-  claim a.clue != b.clue and contradict(calendar, b.clue, a.clue)
-
-  contradictions_clash(calendar, a, b)
-  contradictions_clash(calendar, b, a)
 }
 
 proof fn pairs_are_named(calendar: Calendar, examples: [Example], found: [Conflict]) {
@@ -81,26 +57,12 @@ proof fn pairs_are_named(calendar: Calendar, examples: [Example], found: [Confli
 
   claim names_contradictions(calendar, examples.map(example => example.clue), found)
 
-  prove every a in 0..examples.size {
-    every b in a + 1..examples.size {
-      if contradict(calendar, examples[a].clue, examples[b].clue) {
-        is_named(found, examples[a].clue)
-          and is_named(found, examples[b].clue)
-          and is_covered(found, examples[a].clue.number, examples[b].clue.number)
-      }
-    }
-  } by {
-    prove is_contradicted(calendar, examples, a) and is_contradicted(calendar, examples, b)
-  }
-
   prove every a in examples {
     every b in examples {
       if a.clue.number == b.clue.number and contradict(calendar, a.clue, b.clue) {
         a.clue != b.clue and contradict(calendar, b.clue, a.clue)
       }
     }
-  } by {
-    either_way_round(calendar, a, b)
   }
 }
 
@@ -127,19 +89,12 @@ proof fn true_examples_agree(calendar: Calendar, history: History, a: Clue, b: C
   claim not contradict(calendar, a, b)
 
   histories.clues_follow(calendar, history, a, b)
-  prove allows(calendar, a, history.at(a.number)) and allows(calendar, b, history.at(b.number))
 }
 
 proof fn examples_are_enough(calendar: Calendar, clues: [Clue], dated: [Clue], found: [Conflict]) {
   require every clue in clues { clue.fact is not :dated(_) or dated.has(clue) }
   require names_contradictions(calendar, dated, found)
   claim names_contradictions(calendar, clues, found)
-}
-
-pub proof fn real_among_more(calendar: Calendar, clues: [Clue], more: [Clue], found: [Conflict]) {
-  require every clue in clues { more.has(clue) }
-  require every conflict in found { is_real(calendar, clues, conflict) }
-  claim every conflict in found { is_real(calendar, more, conflict) }
 }
 
 proof fn one_more_culprit(

@@ -15,19 +15,4 @@ proof fn run_stays_dated(
   require every index, note in all_notes { note.run != run or has[index] == had[index] }
   require conflicts_in(before, run) == conflicts_in(after, run)
   claim is_run_dated(schedule, all_notes, run, after, has)
-
-  prove every grounds: Grounds {
-    are_grounds_of(schedule, all_notes, run, before, grounds)
-      == are_grounds_of(schedule, all_notes, run, after, grounds)
-  }
-}
-
-proof fn other_runs_are_apart(a: [RunConflict], b: [RunConflict], run: Int) {
-  claim if every found in b { found.run != run } {
-    conflicts_in(a + b, run) == conflicts_in(a, run)
-  }
-
-  claim if every found in a { found.run != run } {
-    conflicts_in(a + b, run) == conflicts_in(b, run)
-  }
 }

@@ -29,8 +29,6 @@ pub proof fn clues_follow(calendar: Calendar, history: History, earlier: Clue, l
 
   a = earlier.number - history.first
   b = later.number - history.first
-  clue_is_allowed(calendar, history, later)
-  issues_are_reached(calendar, history.printed, a, b)
   if a < b { issues_are_reached(calendar, history.printed, a, b - 1) }
 }
 

@@ -42,8 +42,6 @@ proof fn own_names_are_apart(runs: [Run], noted: Set<Text>, listing: Listing, sc
       }
     }
   } by {
-    move_is_its_own(runs, noted, listing, scans[a])
-    move_is_its_own(runs, noted, listing, scans[b])
     if a != b and scans[a].action is :move(_, target) {
       names.names_differ(scans[a].file, scans[b].file, target)
     }
