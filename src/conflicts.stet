@@ -274,6 +274,15 @@ fn conflicting_suffix(calendar: Calendar, clues: [Clue]) -> Int {
   clues.size - clues.size.partition_point(size => agree(calendar, clues[clues.size - size..]))
 }
 
+// Returns the size of the shortest prefix of the clues that conflicts with the `later` ones.
+fn enough_to_conflict(calendar: Calendar, clues: [Clue], later: [Clue]) -> Int {
+  proved require in_order(clues + later), not can_all_be_true(calendar, clues + later)
+  claim 0 <= result <= clues.size and not can_all_be_true(calendar, clues[..result] + later)
+  claim result == 0 or can_all_be_true(calendar, clues[..result - 1] + later)
+
+  clues.size.partition_point(size => agree(calendar, clues[..size] + later))
+}
+
 // Picks out of some conflicting clues a set that still conflicts, and has none to spare.
 fn culprits(calendar: Calendar, clues: [Clue]) -> List<Clue> {
   proved require in_order(clues), not can_all_be_true(calendar, clues)
@@ -296,11 +305,9 @@ fn culprits(calendar: Calendar, clues: [Clue]) -> List<Clue> {
 
     decreases untried
 
-    enough = untried.partition_point(size => agree(calendar, clues[..size] + needed[..]))
-
-    // The search stops at a prefix that conflicts, so its last clue is needed.
-    prove not can_all_be_true(calendar, clues[..enough] + needed)
-    prove enough == 0 or can_all_be_true(calendar, clues[..enough - 1] + needed)
+    enough = enough_to_conflict(calendar, clues[..untried], needed)
+    prove clues[..untried][..enough] == clues[..enough]
+    prove enough == 0 or clues[..untried][..enough - 1] == clues[..enough - 1]
     if enough == 0 { return needed }
 
     proof one_more_culprit(calendar, clues, needed, untried, enough - 1)

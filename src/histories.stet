@@ -48,6 +48,7 @@ pub spec fn explains(calendar: Calendar, history: History, clues: [Clue]) -> Boo
 }
 
 pub spec fn can_all_be_true(calendar: Calendar, clues: [Clue]) -> Bool {
+  opaque
   any history: History { explains(calendar, history, clues) }
 }
 
