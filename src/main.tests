@@ -347,3 +347,20 @@ test "as the notes change, each rename does just what its preview showed" (round
     }
   })
 }
+
+// To a CSV reader, all that's between the two ditto marks is one comment.
+test "ditto marks don't hide a conflicting example" with scenarios {
+  rows = """
+    file,paper,number,date,comment
+    ,Echo,10,1930-03-06,library
+    ,Echo,15,1930-03-12,"
+    ,Echo,13,1930-03-13,"
+    a.jpg,Echo,11
+    """
+  with_collection("", ["a.jpg"], () => {
+    write_file("c/notes.csv", rows)
+    stderr = "clipfile: notes.csv line 3: a quote takes in another row; is it a ditto mark?\n"
+    expect run_command("rename c") == CommandResult { exit_code: 2, stderr }
+    expect read_file("c/a.jpg") == "a.jpg"
+  })
+}
