@@ -105,3 +105,40 @@ test "the header is checked" {
 test "no cell makes it panic" (cells: List<Text>) {
   _ = mistakes_in(header + "a,Echo,," + cells.join(","))
 }
+
+type Mark = blank | word | ditto | opening_quote | inches | two_lines
+type Place = Int where 0 <= it <= 3
+
+table comment_with(mark: Mark) -> Str {
+  :blank         => ""
+  :word          => "torn"
+  :ditto         => "\""
+  :opening_quote => "\"torn"
+  :inches        => "5\""
+  :two_lines     => "\"torn, folded;\nfrom the Echo's office\""
+}
+
+fn row_with(comment: Str, place: Place, cells: [Text], separator: Str) -> Text {
+  var row = copy cells
+  row.insert(place, comment)
+  row.join(separator) + "\n"
+}
+
+test "whatever the comments, each row gives a note or else the file is refused" (
+  marks: [Mark; 4],
+  place: Place,
+) {
+  separator = each(",", ";", "\t")
+  var text = row_with("comment", place, ["file", "paper", "number"], separator)
+  for number, mark in marks {
+    text.add(row_with(comment_with(mark), place, ["{number}.jpg", "echo", "{number}"], separator))
+  }
+
+  notes = notes_in(text) catch _ {
+    expect marks.any(mark => mark is :ditto | :opening_quote | :inches)
+    return
+  }
+
+  expect notes.map(note => "{note.file else ""} {note.number else -1}")
+    == ["0.jpg 0", "1.jpg 1", "2.jpg 2", "3.jpg 3"]
+}
