@@ -39,6 +39,8 @@
   `solution-lag`. One with no number at all goes by its own date and weekday.
 - A mistake in either file, even an unknown column, stops everything, since the lost evidence could
   hide a conflict.
+- A cell of several lines is a mistake if a paper's name stands between its separators, since that's
+  how a row looks between two ditto marks (`"`).
 - Names of papers and runs match in any case, and file names have to match exactly.
 - A scan that's found under two names isn't moved, and the collector has to remove one or give it
   a name of its own. A new scan with an old name causes that, and so can a power cut in a rename.

@@ -42,7 +42,8 @@ pub spec fn files_differ(notes: [Note]) -> Bool {
 pub fn parse(text: Str, runs: [Run]) -> List<Note> {
   claim if succeeds { files_differ(result) }
 
-  var reader = csv.reader(text, csv.guess_separator(text.cut('\n').0))
+  separator = csv.guess_separator(text.cut('\n').0)
+  var reader = csv.reader(text, separator)
   var notes = List<Note>(), found = List<Mistake>(), files = Set<Text>()
   {
     if not reader.next() { fail BadLine { message: "expected a row of column names" } }
@@ -54,6 +55,10 @@ pub fn parse(text: Str, runs: [Run]) -> List<Note> {
 
       if reader.row.all(cell => cell.is_blank()) { continue }
       {
+        if reader.row.any(cell => holds_a_row(cell, separator, runs)) {
+          fail BadLine { message: "a quote takes in another row; is it a ditto mark?" }
+        }
+
         note = read_note(row_of(columns, reader.row), runs, reader.line)
         if note.file is some(file) and not files.add(file) {
           fail BadLine { message: "{file} already has a note" }
@@ -96,6 +101,14 @@ fn read_header(cells: [Text]) -> List<Column> {
   }
 
   columns
+}
+
+// Two stray quotes make one cell of all that's between them. A comment may have several lines too,
+// but a row gives itself away by the cell that names its paper.
+fn holds_a_row(cell: Str, separator: csv.Separator, runs: [Run]) -> Bool {
+  cell.has('\n') and cell.has(separator) and cell.lines().any(line => {
+    line.split(separator).any(piece => runs.any(run => is_same_name(run.paper, piece)))
+  })
 }
 
 // A row may leave out its last cells.
