@@ -364,3 +364,19 @@ test "ditto marks don't hide a conflicting example" with scenarios {
     expect read_file("c/a.jpg") == "a.jpg"
   })
 }
+
+// No 10 was a Saturday's prize puzzle, whose solution came a week later.
+test "a solution isn't dated by its lag when another note shows it elsewhere" with scenarios {
+  rows = ",Echo,10,1930-03-08\na.jpg,Echo,16,1930-03-15,,10\nb.jpg,Echo,,,,10"
+  with_collection(rows, ["a.jpg", "b.jpg"], () => {
+    stderr = """
+      clipfile: notes.csv line 4: line 3 has this solution with No. 16, against solution-lag, so this row needs a number
+
+      """
+    expect run_command("rename c") == CommandResult { exit_code: 2, stderr }
+
+    write_file("c/notes.csv", header + rows.replace("b.jpg,Echo,", "b.jpg,Echo,16"))
+    expect run_command("rename c").exit_code == 0
+    expect read_file("c/Echo/1930/1930-03-15 No 16 with solution 10 [b].jpg") == "b.jpg"
+  })
+}
