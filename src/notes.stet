@@ -39,8 +39,24 @@ pub spec fn files_differ(notes: [Note]) -> Bool {
   }
 }
 
+// A clipping with only a solution is counted with the puzzle that the other notes show it with.
+spec fn solutions_agree(notes: [Note]) -> Bool {
+  every alone in notes {
+    every other in notes {
+      if alone.number is none
+          and alone.solution is not none
+          and other.number is not none
+          and other.run == alone.run
+          and other.solution == alone.solution {
+        alone.printed_with == other.number
+      }
+    }
+  }
+}
+
 pub fn parse(text: Str, runs: [Run]) -> List<Note> {
   claim if succeeds { files_differ(result) }
+  claim if succeeds { solutions_agree(result) }
 
   separator = csv.guess_separator(text.cut('\n').0)
   var reader = csv.reader(text, separator)
