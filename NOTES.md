@@ -36,7 +36,9 @@
   that the puzzle appeared on a Saturday, and not which one.
 - A "yesterday" still counts when a conflict covers the previous puzzle, unless it names that note.
 - A clipping with only a solution is dated as the puzzle that it was printed with, by
-  `solution-lag`. One with no number at all goes by its own date and weekday.
+  `solution-lag`. If another note shows that solution with a different puzzle, it's a mistake until
+  the clipping is given the number of its day's puzzle.
+- A clipping with no number and no solution goes by its own date and weekday.
 - A mistake in either file, even an unknown column, stops everything, since the lost evidence could
   hide a conflict.
 - A cell of several lines is a mistake if a paper's name stands between its separators, since that's

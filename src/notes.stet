@@ -41,15 +41,15 @@ pub spec fn files_differ(notes: [Note]) -> Bool {
 
 // A clipping with only a solution is counted with the puzzle that the other notes show it with.
 spec fn solutions_agree(notes: [Note]) -> Bool {
-  every alone in notes {
-    every other in notes {
-      if alone.number is none
-          and alone.solution is not none
-          and other.number is not none
-          and other.run == alone.run
-          and other.solution == alone.solution {
-        alone.printed_with == other.number
-      }
+  every note in notes { agrees_with(notes, note) }
+}
+
+spec fn agrees_with(notes: [Note], note: Note) -> Bool {
+  if note.number is not none or note.solution is none { return true }
+
+  every other in notes {
+    if other.run == note.run and other.solution == note.solution and other.number is not none {
+      note.printed_with == other.number
     }
   }
 }
@@ -92,8 +92,42 @@ pub fn parse(text: Str, runs: [Run]) -> List<Note> {
     })
   }
 
+  if found.is_empty() { found = misplaced_solutions(notes) }
   if not found.is_empty() { fail BadFile { name: file_name, mistakes: found } }
   notes
+}
+
+// Nothing says whether the lag or the other note is wrong, so the collector has to choose.
+fn misplaced_solutions(notes: [Note]) -> List<Mistake> {
+  claim result.is_empty() == solutions_agree(notes)
+
+  var by_solution = Map<(Size?, Number), List<Note>>()
+  for at, note in notes {
+    invariant every key: (Size?, Number) {
+      every other: Note {
+        (by_solution.get(key) is some(its) and its.has(other))
+          == (notes[..at].has(other) and other.run == key.0 and other.solution == key.1)
+      }
+    }
+
+    solution = note.solution else continue
+    by_solution.get_or_insert((note.run, solution), []).push(note)
+  }
+
+  var found = List<Mistake>()
+  for at, note in notes {
+    invariant found.is_empty() == every done in notes[..at] { agrees_with(notes, done) }
+
+    (none, some(solution)) = (note.number, note.solution) else continue
+    others = by_solution.get((note.run, solution)) else panic("each solution is listed")
+    rival =
+      others.first_where(other => other.number is not none and other.number != note.printed_with)
+    some(Note { line, number: some(number), .. }) = rival else continue
+    seen = "line {line} has this solution with No. {number}, against solution-lag"
+    found.push(Mistake { line: note.line, message: "{seen}, so this row needs a number" })
+  }
+
+  found
 }
 
 // An unknown column is refused, since a misspelled one would silently lose its evidence.

@@ -49,6 +49,13 @@ test "a solution's number and its day's puzzle follow from each other" {
     == ["9 in 10", "9 in 10", "9 in 15", "4 in 10", "3 in 10"]
 }
 
+test "a lone solution is only refused if its own run shows it with another puzzle" {
+  rows = "a,Echo,,,,,9\nb,Echo,,10,,,9\nc,Courier,daily,15,,,9\nd,Echo,,10,,,4\n"
+  expect mistakes_in(header + rows).is_empty()
+  expect mistakes_in(header + rows + "e,Echo,,15,,,9")
+    == ["2: line 6 has this solution with No. 15, against solution-lag, so this row needs a number"]
+}
+
 test "a run isn't guessed" {
   expect notes_in(header + "a,Courier,,10\nb,,,10").all(note => note.run is none)
 }
