@@ -380,3 +380,20 @@ test "a solution isn't dated by its lag when another note shows it elsewhere" wi
     expect read_file("c/Echo/1930/1930-03-15 No 16 with solution 10 [b].jpg") == "b.jpg"
   })
 }
+
+fn has_folder(path: Str) -> Bool {
+  var is_there = false
+  main_host().edit_disk(disk => { is_there = disk.is_folder("c/{path}") })
+  is_there
+}
+
+test "a folder that scans first came from is kept, even if they were filed in it" with scenarios {
+  (file, has_year) = each(("Echo/1930/a.jpg", true), ("Echo/a.jpg", false))
+  with_collection("{file},Echo,10,1930-03-06", [file], () => {
+    expect run_command("rename c").exit_code == 0
+    write_file("c/papers.txt", two_papers)
+    write_file("c/notes.csv", header + "{file},Globe,10,1930-03-06")
+    expect run_command("rename c").exit_code == 0
+    expect has_folder("Echo") and has_folder("Echo/1930") == has_year
+  })
+}
