@@ -30,6 +30,11 @@ pub fn carry_out(folder: io.Folder, filing: Plan) -> List<Text> {
     }
   }
 
+  // No folder that a scan first came from is removed.
+  claim before io.Folder.remove_folder_if_empty(_, path, _) {
+    every scan in filing.scans { not scan.file.starts_with(path + "/") }
+  }
+
   var problems = List<Text>(), made = Set<Text>(), vacated = Set<Text>()
 
   // If an earlier run was cut short, a scan that looks filed may not be on the disk that way yet.
