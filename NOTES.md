@@ -48,4 +48,4 @@
   a name of its own. A new scan with an old name causes that, and so can a power cut in a rename.
 - Links aren't followed or moved, and hidden folders aren't searched.
 - A folder of a paper or a year is removed when its last scan moves on. The folders that the scans
-  first came from are kept, unless one is also such a folder.
+  first came from are always kept.

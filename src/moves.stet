@@ -63,13 +63,19 @@ pub fn carry_out(folder: io.Folder, filing: Plan) -> List<Text> {
   // The folders of years and papers go once they're empty, but the collector's own folders stay.
   for years in vacated {
     {
-      if folder.remove_folder_if_empty(years) {
-        _ = folder.remove_folder_if_empty(plan.folder_of(years))
-      }
+      if tidy_away(folder, filing, years) { _ = tidy_away(folder, filing, plan.folder_of(years)) }
     } catch e {
       problems.push("couldn't tidy up {years}: {e.unquoted()}")
     }
   }
 
   problems
+}
+
+// Returns whether the folder was removed.
+fn tidy_away(folder: io.Folder, filing: Plan, path: Str) -> Bool {
+  inside = path + "/"
+  if filing.scans.any(scan => scan.file.starts_with(inside)) { return false }
+
+  folder.remove_folder_if_empty(path)
 }
