@@ -397,3 +397,22 @@ test "a folder that scans first came from is kept, even if they were filed in it
     expect has_folder("Echo") and has_folder("Echo/1930") == has_year
   })
 }
+
+test "a file in a folder that only starts with a year isn't taken for a scan" with scenarios {
+  stray = "Letters/1930 loose/1930-03-01 [1].jpg"
+  with_collection("1.jpg,Echo,10,1930-03-06", [stray], () => {
+    stdout = """
+      Not moved:
+        1.jpg: it isn't in the folder
+
+      Files with no note:
+        {stray}
+
+      0 to rename, 0 already filed, 1 not moved.
+      Done.
+
+      """
+    expect run_command("rename c") == CommandResult { exit_code: 1, stdout }
+    expect read_file("c/{stray}") == stray
+  })
+}
