@@ -50,3 +50,25 @@ test "a filed scan is found again, whatever its dates and its names" (
   expect paper == run.paper and years.starts_with(first[..4]) and years.ends_with(last[..4])
   expect name.starts_with(if first == last { "{first} " } else { "{first} to {last} " })
 }
+
+test "a scan is found again if its run's name looks like the end of a range" {
+  run = Run { ..echo, name: "to 1935-06-30" }
+  dates = span(each("1930-03-08", "1930", "1930..1931"))
+  expect tag_in(filed_path(run, Note { line: 2, file: "a" }, dates)) == "[a]"
+}
+
+type Year = Int where 1929 <= it <= 1932
+
+test "a filed name only counts in a folder that its dates could give it" (
+  first: Year,
+  last: Year,
+  suffix: Text,
+) {
+  dates = span(each("{first}-03-08", "{min(first, last)}..{max(first, last)}"))
+  path = filed_path(echo, Note { line: 2, file: "a" }, dates)
+  [_, years, name] = path.split('/').list() else panic("a filed path has three parts")
+  folder = each("{first}", "{first}-{last}", "{first}-03", "{first}s", years + suffix)
+
+  // A range's name is also that of its first day, in a run that's called "to 1932-12-31".
+  expect (tag_in("Echo/{folder}/{name}") is not none) == (folder == years or folder == years[..4])
+}
