@@ -46,6 +46,8 @@
 - Names of papers and runs match in any case, and file names have to match exactly.
 - A scan that's found under two names isn't moved, and the collector has to remove one or give it
   a name of its own. A new scan with an old name causes that, and so can a power cut in a rename.
+- A file counts as filed by the form of its path, `ANYTHING/1930/1930-03-06 … [first name]`, so that
+  a paper can be renamed. A filed scan that the collector moves elsewhere is reported as missing.
 - Links aren't followed or moved, and hidden folders aren't searched.
 - A folder of a paper or a year is removed when its last scan moves on. The folders that the scans
   first came from are always kept.

@@ -58,9 +58,19 @@ pub fn tag_of(file: Str) -> Text {
 pub fn tag_in(path: Str) -> Str? {
   [_, years, name] = path.split('/').list() else return none
   if time.Date.parse(name.first_bytes(10)) is none { return none }
-  if not years.starts_with(name.first_bytes(4)) { return none }
+  if not are_years_for(years, name) { return none }
 
   name[try name.find('[')..]
+}
+
+// Whether the folder is named for the name's first year, or for both years of its range.
+fn are_years_for(years: Str, name: Str) -> Bool {
+  first = name.first_bytes(4)
+  if years == first { return true }
+
+  end = name.trim_prefix(name.first_bytes(10)).strip_prefix(" to ") else return false
+  last = end.first_bytes(4)
+  first != last and years == "{first}-{last}"
 }
 
 pub fn filed_path(run: Run, note: Note, dates: Span) -> Text {
