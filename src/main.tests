@@ -416,3 +416,20 @@ test "a file in a folder that only starts with a year isn't taken for a scan" wi
     expect read_file("c/{stray}") == stray
   })
 }
+
+// Most disks on macOS and Windows ignore case.
+test "a paper's folder may be there already, in another case" with scenarios {
+  with_collection("echo/a.jpg,Echo,10,1930-03-06", ["echo/a.jpg"], () => {
+    main_host().edit_disk(disk => { disk.ignores_case = true })
+    expect run_command("rename c").exit_code == 0
+    stdout = """
+      echo/1930/
+        1930-03-06 No 10 [echo~a].jpg
+
+      0 to rename, 1 already filed, 0 not moved.
+      Done.
+
+      """
+    expect run_command("rename c") == CommandResult { stdout }
+  })
+}
