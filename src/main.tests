@@ -433,3 +433,36 @@ test "a paper's folder may be there already, in another case" with scenarios {
     expect run_command("rename c") == CommandResult { stdout }
   })
 }
+
+type Spelling = lower | title | upper
+
+table spelled(spelling: Spelling) -> Str {
+  :lower => "echo"
+  :title => "Echo"
+  :upper => "ECHO"
+}
+
+data Round { paper: Spelling, run: Spelling, day: MarchDay }
+
+test "however names are spelled, on any disk, a rename does what it shows and is then done" (
+  ignores_case: Bool,
+  own_folder: Spelling?,
+  rounds: [Round; 3],
+) with scenarios {
+  file = if own_folder is some(spelling) { "{spelled(spelling)}/a.jpg" } else { "a.jpg" }
+  with_collection("", [file], () => {
+    main_host().edit_disk(disk => { disk.ignores_case = ignores_case })
+    for round in rounds {
+      names = "paper {spelled(round.paper)}\nrun {spelled(round.run)}"
+      write_file("c/papers.txt", "{names}\ndays mon-sun 1930")
+      write_file("c/notes.csv", header + "{file},Echo,10,1930-03-{round.day.zero_pad(2)}")
+      before = files_on_disk()
+      outcome = run_command("rename c")
+      expect outcome.exit_code == 0
+      expect files_on_disk() == after_moves_in(outcome.stdout, before)
+      expect files_on_disk().any((path, _) => path.contains("/1930-03-{round.day.zero_pad(2)} "))
+      expect run_command("preview c").stdout
+        .ends_with("0 to rename, 1 already filed, 0 not moved.\n")
+    }
+  })
+}
