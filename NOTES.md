@@ -44,6 +44,8 @@
 - A cell of several lines is a mistake if a paper's name stands between its separators, since that's
   how a row looks between two ditto marks (`"`).
 - Names of papers and runs match in any case, and file names have to match exactly.
+- A paper's folder that's there in another case is used as it is, and a filed scan isn't renamed
+  just to change its case. To respell a folder, rename it by hand.
 - A scan that's found under two names isn't moved, and the collector has to remove one or give it
   a name of its own. A new scan with an old name causes that, and so can a power cut in a rename.
 - A file counts as filed by the form of its path, `ANYTHING/1930/1930-03-06 … [first name]`, so that

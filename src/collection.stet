@@ -42,7 +42,12 @@ pub type Collection {
   }
 
   // Rule 4: each scan goes to a free name of its own.
-  claim plan.are_right_actions(@runs, @notes, @listing, @plan.scans)
+  claim plan.are_right_actions(
+    plan.spelled_as_on_disk(@runs, @listing),
+    @notes,
+    @listing,
+    @plan.scans,
+  )
   claim plan.moves_are_apart(@plan.scans)
 
 spec fn have_their_ranges(
@@ -122,7 +127,7 @@ pub fn survey(folder: io.Folder) -> Collection {
   dated = dating.date_all(runs, all_notes)
   entries = folder.walk("", below => not plan.is_hidden(below))
   listing = Map.of(entries, entry => (entry.name, entry.stat.kind))
-  filing = plan.make(runs, all_notes, dated.verdicts, listing)
+  filing = plan.make(plan.spelled_as_on_disk(runs, listing), all_notes, dated.verdicts, listing)
   proof rules_reach_scans(runs, all_notes, dated.conflicts, dated.verdicts, filing.scans)
   Collection {
     runs,

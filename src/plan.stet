@@ -6,7 +6,7 @@ import ./dating { Undated, Verdict }
 import ./days { Span }
 import ./names { tag_for }
 import ./notes { Note }
-import ./papers { Run }
+import ./papers { Name, Run, is_same_name }
 
 const max_name_bytes = 255  // This is the limit on common disks.
 
@@ -88,7 +88,8 @@ spec fn is_right_at(
         and not noted.has(to)
         and note.file is some(file)
         and names.is_name_for(to, file)
-      :keep(at) => at == path and path == target
+      :keep(at) =>
+        at == path and folder_of(path) == folder_of(target) and is_same_name(path, target)
       :hold(at, :blocked(by)) =>
         at == path and path != target and is_in_the_way(noted, listing, by, target)
       :hold(at, :name_too_long) => at == path and any name in target.parts('/') { name.size > 255 }
@@ -184,6 +185,27 @@ fn locate(noted: Set<Text>, listing: Listing) -> (Map<Text, List<Text>>, List<Te
   (places, without_notes)
 }
 
+// Spells each paper as its folder is, if it has one. A disk that ignores case would use that folder
+// whatever the plan said.
+pub fn spelled_as_on_disk(runs: [Run], listing: Listing) -> List<Run> {
+  claim result.size == runs.size and every at, run in runs {
+    (result[at].paper == run.paper or is_same_name(result[at].paper, run.paper))
+      and result[at].name == run.name
+  }
+
+  folders = listing.keys().filter(path => not path.has('/') and listing.get(path) is some(:folder))
+  runs.map(run => Run { ..run, paper: folder_for(run.paper, folders) })
+}
+
+fn folder_for(paper: Name, folders: [Text]) -> Name {
+  claim result == paper or is_same_name(result, paper)
+
+  if folders.has(paper) { return paper }
+
+  folder = folders.first_where(name => is_same_name(name, paper)) else return paper
+  Name.of(folder) else panic("only a bracket matches a bracket")
+}
+
 pub fn make(runs: [Run], all_notes: [Note], verdicts: [Verdict], listing: Listing) -> Plan {
   proved require notes.files_differ(all_notes), verdicts.size == all_notes.size
 
@@ -267,7 +289,9 @@ fn decide(
 
   run = note.run else panic("a dated note has a run")
   target = names.filed_path(runs[run], note, dates)
-  if target == path { return :keep(path) }
+
+  // A disk that ignores case refuses a rename that changes nothing else.
+  if folder_of(path) == folder_of(target) and is_same_name(path, target) { return :keep(path) }
   if listing.has(target) or noted.has(target) { return :hold(path, :blocked(target)) }
   if target.split('/').any(name => name.size > max_name_bytes) {
     return :hold(path, :name_too_long)

@@ -43,6 +43,17 @@ test "a scan doesn't take a name that another note uses" {
   expect plan.scans[0].action == :hold("a.jpg", :blocked(filed))
 }
 
+test "a paper's own spelling wins among its folders, and a file isn't one" {
+  var listing: Listing = Map.of_pairs([("ECHO", FileKind.file), ("echo", FileKind.folder)])
+  expect spelled_as_on_disk(runs, listing)[0].paper == "echo"
+  listing["Echo"] = :folder
+  expect spelled_as_on_disk(runs, listing)[0].paper == "Echo"
+
+  elsewhere = filed.replace("Echo", "echo")
+  listing[elsewhere] = :file
+  expect action_in(listing) == :move(elsewhere, filed)
+}
+
 test "a name that's too long for the disk is noticed beforehand" {
   long = "a".repeat(237)
   expect plan_for([note_on(long)], files([long])).scans[0].action == :hold(long, :name_too_long)
