@@ -149,3 +149,8 @@ test "whatever the comments, each row gives a note or else the file is refused" 
   expect notes.map(note => "{note.file else ""} {note.number else -1}")
     == ["0.jpg 0", "1.jpg 1", "2.jpg 2", "3.jpg 3"]
 }
+
+test "a solution's cell is checked even if the run isn't known" {
+  expect mistakes_in(header + "a,Courier,,10,,,nine")
+    == [`2: expected a puzzle's number, but found "nine"`]
+}
