@@ -154,3 +154,12 @@ test "a solution's cell is checked even if the run isn't known" {
   expect mistakes_in(header + "a,Courier,,10,,,nine")
     == [`2: expected a puzzle's number, but found "nine"`]
 }
+
+test "every column that has a form refuses nonsense, whatever is known of the run" {
+  column = each(Column.all)
+  if column is :file | :paper | :run | :comment { return }
+
+  paper = each("Echo", "Courier", "")
+  mistakes = mistakes_in("file,paper,{column.name}\na,{paper},nonsense")
+  expect mistakes.size == 1 and mistakes[0].ends_with(`but found "nonsense"`)
+}
