@@ -24,6 +24,8 @@ pub data Note {
 
 type Column = file | paper | run | number | date | weekday | solution | solution_day | comment
 
+type SolutionCell = previous | number(Number)
+
 data Row { cells: Map<Column, Text> }
 
 // Returns none for a blank cell, or one that the file has no column for.
@@ -188,9 +190,8 @@ fn read_note(row: Row, runs: [Run], line: Int) -> Note {
   }
 
   if row.get(:solution_day) is some(text) { note.solution_day = read_solution_day(text) }
-  if note.run is some(run) {
-    note.add_solution(row.get(:solution), runs[run].solution_lag)
-  }
+  solution = row.get(:solution).map(text => read_solution(text))
+  if note.run is some(run) { note.add_solution(solution, runs[run].solution_lag) }
 
   if note.file is none and note.printed_with is none {
     fail BadLine {
@@ -202,14 +203,13 @@ fn read_note(row: Row, runs: [Run], line: Int) -> Note {
 }
 
 // Works out the solution's number from the puzzle's, or the other way round.
-fn Note.add_solution(edit self, cell: Str?, lag: Number) {
+fn Note.add_solution(edit self, cell: SolutionCell?, lag: Number) {
   @printed_with = @number
-  if cell is some(text) and not text.equals_no_case_ascii("previous") {
-    solved = read_number(text)
+  if cell is some(:number(solved)) {
     @solution = solved
     if @number is none {
       @printed_with = Number.of(solved + lag)
-        else fail BadLine { message: "{text} is out of range" }
+        else fail BadLine { message: "{solved} is out of range" }
     }
   } else if cell is not none or @solution_day is not none {
     number = @number else fail BadLine { message: "the puzzle or its solution needs a number" }
@@ -264,6 +264,10 @@ fn read_number(text: Str) -> Number {
   }
 
   fail bad_cell(text, "a puzzle's number")
+}
+
+fn read_solution(text: Str) -> SolutionCell {
+  if text.equals_no_case_ascii("previous") { :previous } else { :number(read_number(text)) }
 }
 
 fn read_solution_day(text: Str) -> SolutionDay {
