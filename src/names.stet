@@ -75,7 +75,7 @@ fn are_years_for(years: Str, name: Str) -> Bool {
 
 pub fn filed_path(run: Run, note: Note, dates: Span) -> Text {
   claim note.file is some(its) and is_name_for(result, its)
-  claim result.starts_with(run.paper)
+  claim result.starts_with(run.paper + "/")
 
   file = note.file else panic("only a note on a scan is filed")
   var words: List<Text> = [dates.describe()]

@@ -101,7 +101,7 @@ spec fn is_right_at(
 spec fn is_in_the_way(noted: Set<Text>, listing: Listing, path: Text, target: Text) -> Bool {
   if path == target { return listing.has(path) or noted.has(path) }
 
-  target.starts_with(path) and listing.get(path) is some(kind) and kind is not :folder
+  target.starts_with(path + "/") and listing.get(path) is some(kind) and kind is not :folder
 }
 
 // A scan is only moved or kept if it's found in just one place.
