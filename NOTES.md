@@ -9,6 +9,15 @@
   may get a wider range than they had.
 - **Which run is a clipping in, if the paper has several and its note names none?** The program
   doesn't guess. It leaves the scan where it is, and says why.
+- **May `solution-lag` date a lone solution exactly?** The program trusts it, and its default of 1,
+  unless another note shows that very solution elsewhere. So a lone solution gets a wrong date if
+  the lag was left out, or if Saturdays' solutions came a week later. The alternative is to hold lone
+  solutions in any run where some note shows a different lag.
+- **Does a run's No 1 carry the last solution of the run before?** The program never links across
+  runs. `previous` on No 1 means a No 0, which is a conflict if the calendar has no day for it.
+- **Is it enough to find a filed scan by its name?** Nothing else is recorded. So if `1.jpg` is
+  missing, an unrelated `Letters/1930/1930-03-01 [1].jpg` is previewed and filed in its place. The
+  alternative is to keep a record of the moves in the folder.
 
 ## Rules that must always hold
 1. A clipping gets an exact date only when the evidence leaves exactly one, and a range never leaves
@@ -52,4 +61,4 @@
   a paper can be renamed. A filed scan that the collector moves elsewhere is reported as missing.
 - Links aren't followed or moved, and hidden folders aren't searched.
 - A folder of a paper or a year is removed when its last scan moves on. The folders that the scans
-  first came from are always kept.
+  first came from are always kept. The preview doesn't list the folders that will go.

@@ -59,7 +59,7 @@ and `paper` have to be there, and a cell is left blank for what you don't know.
 | `weekday` | The weekday on which it appeared |
 | `solution` | The number of the puzzle whose solution is on the clipping, or `previous` |
 | `solution_day` | When the clipping says that puzzle appeared: `yesterday`, a weekday or a date |
-| `comment` | Anything you like |
+| `comment` | Anything you like, but no ditto marks, since `"` starts a quoted cell |
 
 ## What's proved, and what's tested
 The proofs start from the schedules, the notes and the list of files as they were read. They end at
@@ -78,7 +78,10 @@ Proved, of the dates:
   that contradict each other, or clues that can't all be true and have none to spare. It covers only
   the numbers from its lowest clue to its highest.
 - A numbered scan of a known run gets a range unless a conflict covers its number or names its note.
-- Dating never loops forever. How long it takes isn't proved.
+- A clipping with only a solution is never counted with a different puzzle from the one that another
+  note of its run shows that solution with.
+- Dating never loops forever. How long it takes isn't proved. 30,000 notes usually take a second or
+  two, but each conflict among hints can add 5 to 65 ms in a calendar of a century.
 
 Proved, of the scans:
 - Each note on a file gives one scan. It's only moved if it has dates and is found in just one
@@ -91,13 +94,15 @@ Proved, of the scans:
 - A puzzle is linked to just the scans whose notes have its run, and its number as their solution.
 - The only changes to the disk are making folders, removing empty ones, and renames that refuse to
   replace a file. `preview` and `index` only read and lock the folder.
+- No folder is removed that's in the path that a note gives for its scan.
 
 Only tested:
 - Reading the two files, which includes finding a note's run and applying `solution-lag`, and
   listing the folder.
-- How a name spells its dates and numbers, and that a later run finds a filed scan by its tag.
+- How a name spells its dates and numbers, which files a later run takes for filed scans, and which
+  names count as the same but for their case.
 - That an example on a day without a puzzle is named by itself, and which reason is given for a scan
   that has no date.
 - The text of the preview and the index, and the exit codes. Generated collections are renamed, and
   compared with making their previews' moves by hand.
-- Which empty folders are removed, and crashes, power cuts and two runs at once.
+- Which other empty folders are removed, and crashes, power cuts and two runs at once.
