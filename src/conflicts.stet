@@ -291,11 +291,15 @@ fn culprits(calendar: Calendar, clues: [Clue]) -> List<Clue> {
 
   var needed = List<Clue>(), untried = clues.size
   loop {
+    // The untried clues and the picked ones stay in order.
     invariant every clue in needed {
       every other in clues[..untried] { evidence.comes_before(other, clue) }
     }
 
+    // No clue is made up.
     invariant every clue in needed { clues.has(clue) }
+
+    // What's left still conflicts.
     invariant not can_all_be_true(calendar, clues[..untried] + needed)
 
     // Each clue that's been picked is needed, even with all the untried ones to help.
@@ -307,6 +311,8 @@ fn culprits(calendar: Calendar, clues: [Clue]) -> List<Clue> {
 
     enough = enough_to_conflict(calendar, clues[..untried], needed)
     prove clues[..untried][..enough] == clues[..enough]
+
+    // The prefix that's one shorter doesn't conflict, which is why its next clue is needed.
     prove enough == 0 or clues[..untried][..enough - 1] == clues[..enough - 1]
     if enough == 0 { return needed }
 
