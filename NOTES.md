@@ -11,8 +11,8 @@
   doesn't guess. It leaves the scan where it is, and says why.
 - **May `solution-lag` date a lone solution exactly?** The program trusts it, and its default of 1,
   unless another note shows that very solution elsewhere. So a lone solution gets a wrong date if
-  the lag was left out, or if Saturdays' solutions came a week later. The alternative is to hold lone
-  solutions in any run where some note shows a different lag.
+  the lag was left out, or if Saturdays' solutions came a week later. The alternative is to hold
+  lone solutions in any run where some note shows a different lag.
 - **Does a run's No 1 carry the last solution of the run before?** The program never links across
   runs. `previous` on No 1 means a No 0, which is a conflict if the calendar has no day for it.
 - **Is it enough to find a filed scan by its name?** Nothing else is recorded. So if `1.jpg` is
@@ -57,8 +57,8 @@
   just to change its case. To respell a folder, rename it by hand.
 - A scan that's found under two names isn't moved, and the collector has to remove one or give it
   a name of its own. A new scan with an old name causes that, and so can a power cut in a rename.
-- A file counts as filed by the form of its path, `ANYTHING/1930/1930-03-06 … [first name]`, so that
-  a paper can be renamed. A filed scan that the collector moves elsewhere is reported as missing.
+- A file counts as filed by the form of its path, `ANYTHING/1930/1930-03-06 … [first name]`, so
+  that a paper can be renamed. A filed scan that's moved elsewhere is reported as missing.
 - Links aren't followed or moved, and hidden folders aren't searched.
 - A folder of a paper or a year is removed when its last scan moves on. The folders that the scans
   first came from are always kept. The preview doesn't list the folders that will go.
