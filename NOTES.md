@@ -1,23 +1,12 @@
 # Notes
 
 ## Open questions about the spec
-- **Are the known breaks all the breaks?** The spec doesn't say, so the program assumes that they
-  aren't. One dated example then only sets a limit on the clippings around it, and it takes two to
-  pin them. A collector who knows better says so with a `complete` line.
-- **May a disputed example still date the clippings outside its conflict?** Nothing says which side
-  is wrong, so neither is used. Those clippings are still filed, by the evidence that's left, and
-  may get a wider range than they had.
-- **Which run is a clipping in, if the paper has several and its note names none?** The program
-  doesn't guess. It leaves the scan where it is, and says why.
 - **May `solution-lag` date a lone solution exactly?** The program trusts it, and its default of 1,
   unless another note shows that very solution elsewhere. So a lone solution gets a wrong date if
   the lag was left out, or if Saturdays' solutions came a week later. The alternative is to hold
   lone solutions in any run where some note shows a different lag.
 - **Does a run's No 1 carry the last solution of the run before?** The program never links across
   runs. `previous` on No 1 means a No 0, which is a conflict if the calendar has no day for it.
-- **Is it enough to find a filed scan by its name?** Nothing else is recorded. So if `1.jpg` is
-  missing, an unrelated `Letters/1930/1930-03-01 [1].jpg` is previewed and filed in its place. The
-  alternative is to keep a record of the moves in the folder.
 
 ## Rules that must always hold
 1. A clipping gets an exact date only when the evidence leaves exactly one, and a range never leaves
@@ -31,6 +20,9 @@
 ## Other rules that a user would notice
 - Each puzzle has a day to itself, and a run skips no numbers. A paper that skipped or repeated one
   needs a new `run` from there.
+- A paper may have had breaks that aren't listed, unless a `complete` line says otherwise. So one
+  dated example only sets a limit on the clippings around it, and it takes two to pin them.
+- A run isn't guessed. If a paper has several and a note names none, its scan stays put.
 - The ends of a calendar are evidence too. With an example on only one side, a range runs to the
   calendar's end, and a number that doesn't fit before it is a conflict.
 - A range that passes New Year goes in a folder such as `1930-1931`.
@@ -40,6 +32,8 @@
   example if their dates are in the wrong order, or the numbers between them don't fit.
 - Hints can conflict as well. Then a set of clues with none to spare is named, and the clippings
   from its lowest number to its highest stay put. So does any scan whose note is named.
+- A disputed example dates nothing, even outside its conflict. The clippings there are filed by the
+  evidence that's left, and may get a wider range than they had.
 - A scan that was filed and is then caught in a conflict keeps the name that it has.
 - `solution_day` with no `solution` is about the previous solution. "Saturday's solution" only says
   that the puzzle appeared on a Saturday, and not which one.
@@ -57,7 +51,7 @@
   just to change its case. To respell a folder, rename it by hand.
 - A scan that's found under two names isn't moved, and the collector has to remove one or give it
   a name of its own. A new scan with an old name causes that, and so can a power cut in a rename.
-- A file counts as filed by the form of its path, `ANYTHING/1930/1930-03-06 … [first name]`, so
+- A filed scan is found by the form of its path alone, `ANYTHING/1930/1930-03-06 … [first name]`, so
   that a paper can be renamed. A filed scan that's moved elsewhere is reported as missing.
 - Links aren't followed or moved, and hidden folders aren't searched.
 - A folder of a paper or a year is removed when its last scan moves on. The folders that the scans

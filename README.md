@@ -20,7 +20,8 @@ Part of that preview:
       1931-01-02 to 1931-01-03 No 310 with solution 309 [scan03].txt  <- scan03.txt
 
 A scan keeps its first name in brackets, which is how its note still finds it. So leave the notes'
-file names as they are, add evidence as you find it, and run `rename` again.
+file names as they are, add evidence as you find it, and run `rename` again. Nothing but that name
+is recorded. If `1.jpg` is missing, an unrelated `Letters/1930/1930-03-01 [1].jpg` is taken for it.
 
 It exits with 0 if all is well, 1 if there's a conflict or a scan that can't be filed, 2 if the
 input is wrong and nothing was done, and 3 if a rename or the output failed.
