@@ -466,3 +466,55 @@ test "however names are spelled, on any disk, a rename does what it shows and is
     }
   })
 }
+
+const complete_echo = "paper Echo\ndays mon-sat 1930\ncomplete 1930\n"
+
+fn with_files(papers_text: Str, notes_text: Str, scans: [Text], scene: fn()) {
+  with_collection("", scans, () => {
+    write_file("c/papers.txt", papers_text)
+    write_file("c/notes.csv", notes_text)
+    scene()
+  })
+}
+
+test "a lone solution stays put until solution-lag agrees with the notes" with scenarios {
+  rows = """
+    file,paper,number,date,solution
+    ,Echo,10,1930-03-03,
+    a.jpg,Echo,12,,10
+    b.jpg,Echo,13,,11
+    c.jpg,Echo,,,20
+    d.jpg,Echo,20,,
+    """
+  held = """
+    Echo/1930/
+      1930-03-05 No 12 with solution 10 [a].jpg  <- a.jpg
+      1930-03-06 No 13 with solution 11 [b].jpg  <- b.jpg
+      1930-03-14 No 20 [d].jpg  <- d.jpg
+          solution: c.jpg
+
+    Not moved:
+      c.jpg: solution-lag can't place it, since notes.csv line 3 has solution 10 with No 12
+
+    3 to rename, 0 already filed, 1 not moved.
+
+    """
+  placed = """
+    Echo/1930/
+      1930-03-05 No 12 with solution 10 [a].jpg  <- a.jpg
+      1930-03-06 No 13 with solution 11 [b].jpg  <- b.jpg
+      1930-03-14 No 20 [d].jpg  <- d.jpg
+          solution: Echo/1930/1930-03-17 solution 20 [c].jpg
+      1930-03-17 solution 20 [c].jpg  <- c.jpg
+
+    4 to rename, 0 already filed, 0 not moved.
+
+    """
+  with_files(complete_echo + "solution-lag 2", rows, ["a.jpg", "b.jpg", "c.jpg", "d.jpg"], () => {
+    expect run_command("preview c") == CommandResult { stdout: placed }
+
+    write_file("c/papers.txt", complete_echo)
+    expect run_command("preview c") == CommandResult { exit_code: 1, stdout: held }
+    expect run_command("rename c").exit_code == 1 and read_file("c/c.jpg") == "c.jpg"
+  })
+}
