@@ -7,7 +7,7 @@ import ./conflicts
 import ./dating { Grounds, RunConflict, Verdict, are_dates_of, are_grounds_of, is_said }
 import ./evidence { Clue, contradict }
 import ./histories
-import ./notes { Note }
+import ./notes { Note, needs_a_doubtful_lag }
 import ./papers { Run }
 import ./plan { Listing, Plan, Scan }
 
@@ -49,6 +49,18 @@ pub type Collection {
     @plan.scans,
   )
   claim plan.moves_are_apart(@plan.scans)
+
+  // Rule 7: a lag that the notes speak against dates no lone solution, and nothing by way of one.
+  claim every scan in @plan.scans {
+    if needs_a_doubtful_lag(@runs, @notes, scan.note) {
+      scan.dates is none and scan.action is not :move(_, _)
+    }
+  }
+  claim every note in @notes {
+    if needs_a_doubtful_lag(@runs, @notes, note) {
+      every clue: Clue { not dating.says(note, clue) }
+    }
+  }
 
 spec fn have_their_ranges(
   details: Run,

@@ -56,6 +56,22 @@ spec fn agrees_with(notes: [Note], note: Note) -> Bool {
   }
 }
 
+// The note gives a number and a solution of this run that aren't `lag` apart.
+spec fn speaks_against(note: Note, run: Int, lag: Int) -> Bool {
+  (some(number), some(solution)) = (note.number, note.solution) else return false
+  note.run == run and number != solution + lag
+}
+
+// Only the lag could say which puzzle this solution came with, and some note speaks against it.
+pub spec fn needs_a_doubtful_lag(runs: [Run], notes: [Note], note: Note) -> Bool {
+  note.number is none
+    and note.solution is not none
+    and note.solution_day != :yesterday
+    and note.run is some(run)
+    and run < runs.size
+    and any other in notes { speaks_against(other, run, runs[run].solution_lag) }
+}
+
 pub fn parse(text: Str, runs: [Run]) -> List<Note> {
   claim if succeeds { files_differ(result) }
   claim if succeeds { solutions_agree(result) }
