@@ -1,10 +1,6 @@
 # Notes
 
 ## Open questions about the spec
-- **May `solution-lag` date a lone solution exactly?** The program trusts it, and its default of 1,
-  unless another note shows that very solution elsewhere. So a lone solution gets a wrong date if
-  the lag was left out, or if Saturdays' solutions came a week later. The alternative is to hold
-  lone solutions in any run where some note shows a different lag.
 - **Does a run's No 1 carry the last solution of the run before?** The program never links across
   runs. `previous` on No 1 means a No 0, which is a conflict if the calendar has no day for it.
 
@@ -16,6 +12,8 @@
 4. No scan is ever lost or overwritten, even if the program is stopped halfway.
 5. A preview changes nothing, and renaming does just what the preview showed.
 6. A puzzle is only linked to a solution of the same paper, run and number.
+7. A clipping with only a solution is never dated by a lag that the notes speak against, unless it
+   says "yesterday".
 
 ## Other rules that a user would notice
 - Each puzzle has a day to itself, and a run skips no numbers. A paper that skipped or repeated one
@@ -41,6 +39,10 @@
 - A clipping with only a solution is dated as the puzzle that it was printed with, by
   `solution-lag`. If another note shows that solution with a different puzzle, it's a mistake until
   the clipping is given the number of its day's puzzle.
+- Once a row of a run gives a number and a solution that aren't `solution-lag` apart, the run's
+  other lone solutions aren't placed, unless they say "yesterday". Such a scan gets no dates, even
+  if its row has one, and stays put, even if it was filed. It dates no others, and is still linked.
+  Its reason names the first row that's against the lag. With no file, the row is a mistake.
 - A clipping with no number and no solution goes by its own date and weekday.
 - A mistake in either file, even an unknown column, stops everything, since the lost evidence could
   hide a conflict.

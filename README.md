@@ -62,6 +62,12 @@ and `paper` have to be there, and a cell is left blank for what you don't know.
 | `solution_day` | When the clipping says that puzzle appeared: `yesterday`, a weekday or a date |
 | `comment` | Anything you like, but no ditto marks, since `"` starts a quoted cell |
 
+A clipping with a solution and no number is dated by `solution-lag`, which is 1 if you leave it out.
+The lag is trusted until a row shows otherwise, so a wrong one can give wrong dates. Once any row of
+the run has a number and a solution that aren't that far apart, such a clipping stays put, unless it
+says `yesterday`. To file it, mend the lag or give it the number of its day's puzzle. `previous`
+always goes by the lag, so write the solution's number where the paper did otherwise.
+
 ## What's proved, and what's tested
 The proofs start from the schedules, the notes and the list of files as they were read. They end at
 the calls that rename, and say nothing of a run that panics. src/collection.stet has the main
@@ -71,7 +77,8 @@ Proved, of the dates:
 - A run's calendar has just the days that its schedule allows, with just the sure ones marked.
 - A scan's range has every date that its run's notes allow it, and they allow both of its ends. So a
   date is exact just when only one is left. If there's a conflict, that's of the undisputed notes.
-  A scan with no number gets the range of the publishing days that suit its own date and weekday.
+  A scan with no number and no solution gets the range of the publishing days that suit its own date
+  and weekday.
 - Within a run, a higher number's range starts later and ends later.
 - Two dated examples that contradict each other are both put in a conflict, and no scan numbered
   from one to the other gets a date or is moved.
@@ -81,7 +88,10 @@ Proved, of the dates:
 - A numbered scan of a known run gets a range unless a conflict covers its number or names its note.
 - A clipping with only a solution is never counted with a different puzzle from the one that another
   note of its run shows that solution with.
-- Dating never loops forever. How long it takes isn't proved. 30,000 notes usually take a second or
+- Such a clipping is left unplaced just if a note of its run has a number and a solution that aren't
+  `solution-lag` apart, and it doesn't say "yesterday". It then gets no dates, isn't moved and is no
+  evidence for any other. An unplaced row with no file is never accepted.
+ forever. How long it takes isn't proved. 30,000 notes usually take a second or
   two, but each conflict among hints can add 5 to 65 ms in a calendar of a century.
 
 Proved, of the scans:

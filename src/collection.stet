@@ -61,6 +61,7 @@ pub type Collection {
       every clue: Clue { not dating.says(note, clue) }
     }
   }
+  claim notes.are_rightly_unplaced(@runs, @notes)
 
 spec fn have_their_ranges(
   details: Run,

@@ -7,15 +7,20 @@ import ./counting
 import ./days { Day, Span }
 import ./evidence { Clue, Number }
 import ./histories { History, is_range_of }
-import ./notes { Note }
+import ./notes { Note, OddLag }
 import ./papers { Run }
 import ./runs { is_disputed }
 
-pub table Undated | reason: Str {
-  no_run          | "its note doesn't say which paper or run it's from"
-  no_evidence     | "its note has no number or date"
-  off_calendar    | "its date and weekday fit no publishing day"
-  disputed        | "it's caught in a conflict"
+pub type Undated = no_run | no_evidence | off_calendar | disputed | unplaced(OddLag)
+
+pub fn Undated.reason(self) -> Text {
+  match self {
+    :no_run => "its note doesn't say which paper or run it's from"
+    :no_evidence => "its note has no number or date"
+    :off_calendar => "its date and weekday fit no publishing day"
+    :disputed => "it's caught in a conflict"
+    :unplaced(odd) => odd.reason()
+  }
 }
 
 pub type Verdict = dated(Span) | undated(Undated)
@@ -73,9 +78,11 @@ pub spec fn conflicts_in(reported: [RunConflict], run: Int) -> [Conflict] {
   reported.filter(found => found.run == run).map(found => found.conflict)
 }
 
-// A note that's in dispute has no dates, and any other has the range of its own day's puzzle.
+// A note that's unplaced or in dispute has no dates. Any other has the range of its day's puzzle.
 pub spec fn are_dates_of(grounds: Grounds, note: Note, dates: Span?) -> Bool {
   opaque
+  if note.unplaced_by is not none { return dates is none }
+
   number = note.printed_with else return are_own_dates(grounds.calendar, note, dates)
   if is_disputed(grounds.conflicts, note.line, number) { return dates is none }
 
@@ -157,6 +164,8 @@ fn date_alone(calendar: Calendar, note: Note) -> Verdict {
 type Spans = Map<(Int, Int), Span>
 
 fn verdict_on(calendar: Calendar, spans: Spans, note: Note) -> Verdict {
+  if note.unplaced_by is some(odd) { return :undated(:unplaced(odd)) }
+
   number = note.printed_with else return date_alone(calendar, note)
   if spans.get((note.line, number)) is some(span) { :dated(span) } else { :undated(:disputed) }
 }

@@ -15,7 +15,7 @@ fn verdicts(rows: Str) -> Text {
   date_all(all_runs, notes.parse(text, all_runs)).verdicts
     .map(verdict => match verdict {
       :dated(span) => "{days.date_of(span.first).day}-{days.date_of(span.last).day}"
-      :undated(why) => "{why.name}"
+      :undated(why) => "{why}"
     })
     .join(" ")
 }
@@ -38,6 +38,12 @@ test "Friday's solution may have appeared on Saturday or, after a skipped day, o
 
 test "a solution by itself is from the day of the next puzzle" {
   expect verdicts("a,Echo,,10,1930-03-06 b,Echo,,,,,9") == "6-6 6-6"
+}
+
+test "an unplaced solution has no dates, and its row neither dates nor disputes another" {
+  hints = each("1930-03-10,,11", ",mon,11", ",,12,mon", ",,12,1930-03-10", "1930-03-31,,11")
+  expect verdicts(examples + "a,Echo,,12,,,10 b,Echo,,,{hints}")
+    .starts_with("6-6 13-13 8-10 unplaced")
 }
 
 test "two scans of one puzzle share their evidence" {

@@ -518,3 +518,40 @@ test "a lone solution stays put until solution-lag agrees with the notes" with s
     expect run_command("rename c").exit_code == 1 and read_file("c/c.jpg") == "c.jpg"
   })
 }
+
+test "an odd lag holds a dated solution, but not yesterday's or another run's" with scenarios {
+  calendars = "paper Echo\ndays mon-sat 1930\npaper Post\ndays sun 1930\ncomplete 1930\n"
+  rows = """
+    file,paper,number,date,solution,solution_day
+    ,Echo,10,1930-03-03,,
+    b.jpg,Echo,12,,,
+    c.jpg,Echo,,1930-03-06,12,
+    y.jpg,Echo,,,18,yesterday
+    a.jpg,Echo,21,1930-03-17,15,
+    ,Post,40,1930-10-05,,
+    p.jpg,Post,,,40,
+    """
+  stdout = """
+    file,paper,run,number,earliest,latest,now_at,solution_at
+    b.jpg,Echo,,12,1930-03-05,1930-03-06,b.jpg,c.jpg
+    c.jpg,Echo,,,,,c.jpg,
+    y.jpg,Echo,,,1930-03-13,1930-03-14,y.jpg,
+    a.jpg,Echo,,21,1930-03-17,1930-03-17,a.jpg,
+    p.jpg,Post,,,1930-10-12,1930-10-12,p.jpg,
+
+    """
+  with_files(calendars, rows, ["a.jpg", "b.jpg", "c.jpg", "y.jpg", "p.jpg"], () => {
+    expect run_command("index c") == CommandResult { exit_code: 1, stdout }
+  })
+}
+
+test "an example that the lag can't place is a mistake" with scenarios {
+  rows = "file,paper,number,date,solution\n,Echo,,1930-03-17,20\na.jpg,Echo,12,,10\n"
+  stderr = """
+    clipfile: notes.csv line 2: solution-lag can't place it, since notes.csv line 3 has solution 10 with No 12
+
+    """
+  with_files(complete_echo, rows, ["a.jpg"], () => {
+    expect run_command("rename c") == CommandResult { exit_code: 2, stderr }
+  })
+}

@@ -10,6 +10,14 @@ pub const file_name = "notes.csv"
 // What a clipping says about when the puzzle that it solves appeared.
 pub type SolutionDay = yesterday | on_weekday(Weekdays) | dated(Span)
 
+// A row that gives a number and a solution that aren't `solution-lag` apart.
+pub data OddLag { line: Int, number: Number, solution: Number }
+
+pub fn OddLag.reason(self) -> Text {
+  seen = "{file_name} line {@line} has solution {@solution} with No {@number}"
+  "solution-lag can't place it, since {seen}"
+}
+
 pub data Note {
   line: Int,
   file: Text? = none,
@@ -17,6 +25,7 @@ pub data Note {
   number: Number? = none,  // The puzzle on the clipping.
   solution: Number? = none,  // The puzzle whose solution is on the clipping.
   printed_with: Number? = none,  // The puzzle of that day's paper, even if it wasn't clipped.
+  unplaced_by: OddLag? = none,  // Why a lone solution has no `printed_with`.
   date: Span? = none,
   weekday: Weekdays? = none,
   solution_day: SolutionDay? = none,
@@ -72,9 +81,20 @@ pub spec fn needs_a_doubtful_lag(runs: [Run], notes: [Note], note: Note) -> Bool
     and any other in notes { speaks_against(other, run, runs[run].solution_lag) }
 }
 
+// Just the notes that need a doubtful lag are unplaced, and each has a scan to report that on.
+pub spec fn are_rightly_unplaced(runs: [Run], notes: [Note]) -> Bool {
+  every note in notes {
+    (note.unplaced_by is not none) == needs_a_doubtful_lag(runs, notes, note)
+      and if note.unplaced_by is not none { note.printed_with is none and note.file is not none }
+  }
+}
+
 pub fn parse(text: Str, runs: [Run]) -> List<Note> {
   claim if succeeds { files_differ(result) }
-  claim if succeeds { solutions_agree(result) }
+  claim if succeeds { are_rightly_unplaced(runs, result) }
+  claim if succeeds {
+    every note in result { note.unplaced_by is not none or agrees_with(result, note) }
+  }
 
   separator = csv.guess_separator(text.cut('\n').0)
   var reader = csv.reader(text, separator)
@@ -83,6 +103,8 @@ pub fn parse(text: Str, runs: [Run]) -> List<Note> {
     if not reader.next() { fail BadLine { message: "expected a row of column names" } }
     columns = read_header(reader.row)
     while reader.next() {
+      invariant every earlier in notes { earlier.unplaced_by is none }
+      invariant files_differ(notes)
       invariant every earlier in notes {
         if earlier.file is some(file) { files.has(file) }
       }
@@ -110,9 +132,63 @@ pub fn parse(text: Str, runs: [Run]) -> List<Note> {
     })
   }
 
-  if found.is_empty() { found = misplaced_solutions(notes) }
   if not found.is_empty() { fail BadFile { name: file_name, mistakes: found } }
-  notes
+
+  placed = without_doubtful_lags(notes, runs)
+  found = misplaced_solutions(notes) + unplaced_examples(placed)
+  if found.is_empty() { return placed }
+
+  // A row that has both mistakes is only given the first.
+  found.sort_by(mistake => mistake.line)
+  found.dedup_by(mistake => mistake.line)
+  fail BadFile { name: file_name, mistakes: found }
+}
+
+// A run's lag is trusted until one of its rows shows otherwise.
+fn without_doubtful_lags(notes: [Note], runs: [Run]) -> List<Note> {
+  claim result.size == notes.size and every at, note in notes {
+    if needs_a_doubtful_lag(runs, notes, note) {
+      result[at].unplaced_by is some(odd)
+        and result[at] == Note { ..note, printed_with: none, unplaced_by: odd }
+    } else {
+      result[at] == note
+    }
+  }
+
+  odd_lags = List.filled_by(runs.size, run => first_odd_lag(notes, run, runs[run].solution_lag))
+  notes.map(note => {
+    if note.is_placed_by_lag() and note.run is some(run) and odd_lags[run] is some(odd) {
+      Note { ..note, printed_with: none, unplaced_by: odd }
+    } else {
+      note
+    }
+  })
+}
+
+// A clipping that says "yesterday" places itself.
+fn Note.is_placed_by_lag(self) -> Bool {
+  @number is none and @solution is not none and @solution_day is not some(:yesterday)
+}
+
+fn first_odd_lag(notes: [Note], run: Int, lag: Number) -> OddLag? {
+  claim (result is not none) == any note in notes { speaks_against(note, run, lag) }
+
+  for note in notes {
+    (some(number), some(solution)) = (note.number, note.solution) else continue
+    if note.run == run and number - solution != lag {
+      return OddLag { line: note.line, number, solution }
+    }
+  }
+
+  none
+}
+
+// With no scan to list under "Not moved", such a row would be dropped without a word.
+fn unplaced_examples(notes: [Note]) -> List<Mistake> {
+  notes.filter_map(note => {
+    (none, some(odd)) = (note.file, note.unplaced_by) else return none
+    Mistake { line: note.line, message: odd.reason() }
+  })
 }
 
 // Nothing says whether the lag or the other note is wrong, so the collector has to choose.

@@ -43,7 +43,7 @@ test "a spreadsheet's file is read, with columns in any order" {
 }
 
 test "a solution's number and its day's puzzle follow from each other" {
-  rows = "a,Echo,,,,,9\nb,Echo,,10,,,previous\nc,Courier,prize,,,,9\nd,Courier,prize,10,,,,sat\ne,Echo,,10,,,3"
+  rows = "a,Echo,,,,,9\nb,Echo,,10,,,previous\nc,Courier,prize,,,,9\nd,Courier,prize,10,,,,sat\ne,Courier,daily,10,,,3"
   expect notes_in(header + rows)
       .map(note => "{note.solution else -1} in {note.printed_with else -1}")
     == ["9 in 10", "9 in 10", "9 in 15", "4 in 10", "3 in 10"]
@@ -54,6 +54,29 @@ test "a lone solution is only refused if its own run shows it with another puzzl
   expect mistakes_in(header + rows).is_empty()
   expect mistakes_in(header + rows + "e,Echo,,15,,,9")
     == ["2: line 6 has this solution with No. 15, against solution-lag, so this row needs a number"]
+}
+
+test "a lone solution is unplaced by the first row of its run that's against the lag" {
+  rows = """
+    a,Courier,prize,,,,9
+    b,Courier,prize,15,,,9
+    c,Courier,daily,15,,,2
+    d,Courier,prize,30,,,previous
+    e,Courier,prize,21,,,20
+    f,Courier,prize,12,,,4
+    g,Echo,,,,,9
+    """
+  notes = notes_in(header + rows)
+  expect notes[0].unplaced_by == OddLag { line: 6, number: 21, solution: 20 }
+  expect notes.map(note => note.printed_with else -1) == [-1, 15, 15, 30, 21, 12, 10]
+  expect notes[3].solution == 24
+}
+
+test "each lone solution with no file gets one mistake, in the order of the lines" {
+  expect mistakes_in(header + ",Echo,,,,,20\n,Echo,,,,,10\na,Echo,,12,,,10") == [
+    "2: solution-lag can't place it, since notes.csv line 4 has solution 10 with No 12",
+    "3: line 4 has this solution with No. 12, against solution-lag, so this row needs a number",
+  ]
 }
 
 test "a run isn't guessed" {

@@ -169,7 +169,7 @@ fn held_line(scan: Scan) -> Text? {
 
 fn describe_hold(why: Hold) -> Text {
   match why {
-    :undated(undated) => undated.reason
+    :undated(undated) => undated.reason()
     :missing => "it isn't in the folder"
     :found_twice(paths) => "it's in more than one place: {paths.sorted().join(" and ")}"
     :not_a_file => "it isn't a plain file"
