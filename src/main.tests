@@ -555,3 +555,15 @@ test "an example that the lag can't place is a mistake" with scenarios {
     expect run_command("rename c") == CommandResult { exit_code: 2, stderr }
   })
 }
+
+// No 1 carries the last solution of the run before, and could have appeared on the 3rd or the 4th.
+test "No 1 isn't dated by a No 0 that never was" with scenarios {
+  rows = "file,paper,number,date,solution\na.jpg,Echo,1,,previous\n,Echo,3,1930-03-06,\n"
+  with_files("paper Echo\ndays mon-sat 1930-03-03..1930\n", rows, ["a.jpg"], () => {
+    stderr = "clipfile: notes.csv line 2: No. 1 has no previous puzzle\n"
+    expect run_command("preview c") == CommandResult { exit_code: 2, stderr }
+
+    write_file("c/notes.csv", rows.replace("previous", ""))
+    expect run_command("preview c").stdout.contains("1930-03-03 to 1930-03-04 No 1 [a].jpg")
+  })
+}
