@@ -296,6 +296,13 @@ fn read_note(row: Row, runs: [Run], line: Int) -> Note {
 
 // Works out the solution's number from the puzzle's, or the other way round.
 fn Note.add_solution(edit self, cell: SolutionCell?, lag: Number) {
+  proved require @solution is none
+
+  // No puzzle is made up. Only the collector can say that a run had a No 0.
+  claim if succeeds and @solution is some(solved) {
+    cell == :number(solved) or (solved >= 1 and @number is some(own) and own == solved + lag)
+  }
+
   @printed_with = @number
   if cell is some(:number(solved)) {
     @solution = solved
