@@ -1,8 +1,7 @@
 # Notes
 
 ## Open questions about the spec
-- **Does a run's No 1 carry the last solution of the run before?** The program never links across
-  runs. `previous` on No 1 means a No 0, which is a conflict if the calendar has no day for it.
+None.
 
 ## Rules that must always hold
 1. A clipping gets an exact date only when the evidence leaves exactly one, and a range never leaves
@@ -35,6 +34,8 @@
 - A scan that was filed and is then caught in a conflict keeps the name that it has.
 - `solution_day` with no `solution` is about the previous solution. "Saturday's solution" only says
   that the puzzle appeared on a Saturday, and not which one.
+- It's a mistake if `previous`, or a `solution_day` with no `solution`, works out to less than No 1.
+  A solution that's written as `0` is taken.
 - A "yesterday" still counts when a conflict covers the previous puzzle, unless it names that note.
 - A clipping with only a solution is dated as the puzzle that it was printed with, by
   `solution-lag`. If another note shows that solution with a different puzzle, it's a mistake until

@@ -68,6 +68,9 @@ the run has a number and a solution that aren't that far apart, such a clipping 
 says `yesterday`. To file it, mend the lag or give it the number of its day's puzzle. `previous`
 always goes by the lag, so write the solution's number where the paper did otherwise.
 
+If a run's first puzzles carry the last solutions of the run before, leave their `solution` and
+`solution_day` blank, since links never cross runs.
+
 ## What's proved, and what's tested
 The proofs start from the schedules, the notes and the list of files as they were read. They end at
 the calls that rename, and say nothing of a run that panics. src/collection.stet has the main

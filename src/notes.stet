@@ -312,8 +312,11 @@ fn Note.add_solution(edit self, cell: SolutionCell?, lag: Number) {
     }
   } else if cell is not none or @solution_day is not none {
     number = @number else fail BadLine { message: "the puzzle or its solution needs a number" }
-    @solution = Number.of(number - lag)
-      else fail BadLine { message: "No. {number} has no previous puzzle" }
+    if number <= lag {
+      fail BadLine { message: "No. {number} has no previous puzzle" }
+    }
+
+    @solution = number - lag
   }
 
   (some(solved), some(own)) = (@solution, @printed_with) else return

@@ -49,6 +49,15 @@ test "a solution's number and its day's puzzle follow from each other" {
     == ["9 in 10", "9 in 10", "9 in 15", "4 in 10", "3 in 10"]
 }
 
+test "a previous puzzle is No 1 or later, but a No 0 may be written" {
+  cells = each("previous", ",sat", ",yesterday", "previous,1930-03")
+  expect mistakes_in(header + "a,Echo,,1,,,{cells}\nb,Courier,prize,6,,,{cells}")
+    == ["2: No. 1 has no previous puzzle", "3: No. 6 has no previous puzzle"]
+
+  rows = "a,Echo,,2,,,previous\nb,Courier,prize,7,,,,sat\nc,Echo,,1,,,0,yesterday\nd,Echo,,,,,0"
+  expect notes_in(header + rows).map(note => note.solution else -1) == [1, 1, 0, 0]
+}
+
 test "a lone solution is only refused if its own run shows it with another puzzle" {
   rows = "a,Echo,,,,,9\nb,Echo,,10,,,9\nc,Courier,daily,15,,,9\nd,Echo,,10,,,4\n"
   expect mistakes_in(header + rows).is_empty()

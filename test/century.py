@@ -40,7 +40,7 @@ with open("c/notes.csv", "w") as notes:
             weekday = "Sun"
         follows = number > 0 and truth[number - 1] == day - ONE_DAY
         solution_day = "yesterday" if follows and rng.random() < 0.1 else ""
-        solution = "previous" if number > 0 else ""
+        solution = {0: "", 1: "0"}.get(number, "previous")
         notes.write(f"{number}.jpg,Echo,{number},{date},{weekday},{solution},{solution_day}\n")
         with open(f"c/{number}.jpg", "w") as scan:
             scan.write(str(number))
