@@ -94,7 +94,7 @@ Proved, of the dates:
 - Such a clipping is left unplaced just if a note of its run has a number and a solution that aren't
   `solution-lag` apart, and it doesn't say "yesterday". It then gets no dates, isn't moved and is no
   evidence for any other. An unplaced row with no file is never accepted.
- forever. How long it takes isn't proved. 30,000 notes usually take a second or
+- Dating never loops forever. How long it takes isn't proved. 30,000 notes usually take a second or
   two, but each conflict among hints can add 5 to 65 ms in a calendar of a century.
 
 Proved, of the scans:
