@@ -567,3 +567,17 @@ test "No 1 isn't dated by a No 0 that never was" with scenarios {
     expect run_command("preview c").stdout.contains("1930-03-03 to 1930-03-04 No 1 [a].jpg")
   })
 }
+
+test "ditto marks don't hide an example whose paper is misspelled" with scenarios {
+  rows = """
+    file,paper,number,date,comment
+    ,Echo,10,1930-03-03,"
+    ,Ecko,12,1930-03-04,"
+    a.jpg,Echo,11,,
+    ,Echo,13,1930-03-06,
+    """
+  with_files("paper Echo\ndays mon-sat 1930\n", rows, ["a.jpg"], () => {
+    stderr = "clipfile: notes.csv line 2: a quote takes in another row; is it a ditto mark?\n"
+    expect run_command("preview c") == CommandResult { exit_code: 2, stderr }
+  })
+}
