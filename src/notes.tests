@@ -182,6 +182,32 @@ test "whatever the comments, each row gives a note or else the file is refused" 
     == ["0.jpg 0", "1.jpg 1", "2.jpg 2", "3.jpg 3"]
 }
 
+type PaperCell = right | misspelled | blank
+
+table paper_with(cell: PaperCell) -> Str {
+  :right      => "Echo"
+  :misspelled => "Ecko"
+  :blank      => ""
+}
+
+test "a ditto mark that takes in a row is named, whatever that row holds" (
+  paper: PaperCell,
+  comment_at: Place,
+  opens_at: Place,
+  closes_at: Place,
+) {
+  separator = each(",", ";", "\t")
+  var first: List<Text> = ["a.jpg", "Echo", "1"], second: List<Text> = ["", paper_with(paper), "2"]
+  first.insert(comment_at, "")
+  second.insert(comment_at, "")
+  first[opens_at] = each("\"", "\"  ")
+  second[closes_at] = "\""
+  text = row_with("comment", comment_at, ["file", "paper", "number"], separator)
+    + "{first.join(separator)}\n{second.join(separator)}\n"
+  expect mistakes_in(text.replace("\n", each("\n", "\r\n")))
+    == ["2: a quote takes in another row; is it a ditto mark?"]
+}
+
 test "a solution's cell is checked even if the run isn't known" {
   expect mistakes_in(header + "a,Courier,,10,,,nine")
     == [`2: expected a puzzle's number, but found "nine"`]
