@@ -13,6 +13,7 @@ None.
 6. A puzzle is only linked to a solution of the same paper, run and number.
 7. A clipping with only a solution is never dated by a lag that the notes speak against, unless it
    says "yesterday".
+8. No row or cell of the notes is dropped without a word.
 
 ## Other rules that a user would notice
 - Each puzzle has a day to itself, and a run skips no numbers. A paper that skipped or repeated one
@@ -47,8 +48,9 @@ None.
 - A clipping with no number and no solution goes by its own date and weekday.
 - A mistake in either file, even an unknown column, stops everything, since the lost evidence could
   hide a conflict.
-- A cell of several lines is a mistake if a paper's name stands between its separators, since that's
-  how a row looks between two ditto marks (`"`).
+- A cell of several lines is a mistake if, spaces aside, it begins with a line break or the
+  separator, or if a paper's name stands between its separators. That's how rows look between two
+  ditto marks (`"`).
 - Names of papers and runs match in any case, and file names have to match exactly.
 - A paper's folder that's there in another case is used as it is, and a filed scan isn't renamed
   just to change its case. To respell a folder, rename it by hand.

@@ -109,12 +109,12 @@ pub fn parse(text: Str, runs: [Run]) -> List<Note> {
         if earlier.file is some(file) { files.has(file) }
       }
 
-      if reader.row.all(cell => cell.is_blank()) { continue }
       {
         if reader.row.any(cell => holds_a_row(cell, separator, runs)) {
           fail BadLine { message: "a quote takes in another row; is it a ditto mark?" }
         }
 
+        if reader.row.all(cell => cell.is_blank()) { continue }
         note = read_note(row_of(columns, reader.row), runs, reader.line)
         if note.file is some(file) and not files.add(file) {
           fail BadLine { message: "{file} already has a note" }
@@ -248,9 +248,12 @@ fn read_header(cells: [Text]) -> List<Column> {
 }
 
 // Two stray quotes make one cell of all that's between them. A comment may have several lines too,
-// but a row gives itself away by the cell that names its paper.
+// but a ditto mark has nothing after it in its own cell, and a row has a cell that names its paper.
 fn holds_a_row(cell: Str, separator: csv.Separator, runs: [Run]) -> Bool {
-  cell.has('\n') and cell.has(separator) and cell.lines().any(line => {
+  (first_line, some(_)) = cell.cut('\n') else return false
+  if first_line.cut(separator).0.is_blank() { return true }
+
+  cell.has(separator) and cell.lines().any(line => {
     line.split(separator).any(piece => runs.any(run => is_same_name(run.paper, piece)))
   })
 }

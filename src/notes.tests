@@ -208,6 +208,16 @@ test "a ditto mark that takes in a row is named, whatever that row holds" (
     == ["2: a quote takes in another row; is it a ditto mark?"]
 }
 
+test "rows of nothing but ditto marks aren't taken for blank ones" {
+  expect mistakes_in("file,paper\n\"\n\"\n")
+    == ["2: a quote takes in another row; is it a ditto mark?"]
+}
+
+test "a quoted comment may have separators and line breaks in other places" {
+  comment = each(", torn", " torn\n", "torn,\n, folded", "; torn\nfolded")
+  expect notes_in("file,paper,comment\na,Echo,\"{comment}\"\nb,Echo").size == 2
+}
+
 test "a solution's cell is checked even if the run isn't known" {
   expect mistakes_in(header + "a,Courier,,10,,,nine")
     == [`2: expected a puzzle's number, but found "nine"`]
