@@ -581,3 +581,27 @@ test "ditto marks don't hide an example whose paper is misspelled" with scenario
     expect run_command("preview c") == CommandResult { exit_code: 2, stderr }
   })
 }
+
+test "a spreadsheet's empty columns are passed over, unless a row uses one" with scenarios {
+  rows = """
+    file,paper,,number,date,comment,,
+    ,Echo,,10,1930-03-03,"from the library,
+    second reel",,
+    a.jpg,Echo, ,11,,,,
+    """
+  stdout = """
+    Echo/1930/
+      1930-03-04 No 11 [a].jpg  <- a.jpg
+
+    1 to rename, 0 already filed, 0 not moved.
+
+    """
+  with_files(complete_echo, rows, ["a.jpg"], () => {
+    expect run_command("preview c") == CommandResult { stdout }
+
+    strayed = "file,paper,number,date,,\n,Echo,10,1930-03-03,,\na.jpg,Echo,11,,1930-03-05,\n"
+    write_file("c/notes.csv", strayed)
+    stderr = "clipfile: notes.csv line 3: \"1930-03-05\" is in column 5, which has no name\n"
+    expect run_command("preview c") == CommandResult { exit_code: 2, stderr }
+  })
+}
