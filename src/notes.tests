@@ -141,6 +141,28 @@ test "the header is checked" {
   expect mistakes_in("file,paper,wekday")[0].starts_with(`1: "wekday" isn't a column`)
 }
 
+data Gap { at: u8, name_has_space: Bool, cell_has_space: Bool }
+
+test "columns with no name change nothing, and whatever is put in one is a mistake" (
+  gaps: List<Gap>,
+) {
+  separator = each(",", ";", "\t")
+  var names: List<Text> = ["file", "paper", "number"], cells: List<Text> = ["a", "Echo", "7"]
+  for gap in gaps {
+    at = gap.at % (names.size + 1)
+    names.insert(at, if gap.name_has_space { " " } else { "" })
+    cells.insert(at, if gap.cell_has_space { " " } else { "" })
+    top = names.join(separator) + "\n"
+    expect notes_in(top + cells.join(separator)) == notes_in("file,paper,number\na,Echo,7")
+
+    var used = copy cells
+    used[at] = "x"
+    mistake = "\"x\" is in column {at + 1}, which has no name"
+    expect mistakes_in("{top}{used.join(separator)}\n{separator.repeat(at)}x")
+      == ["2: {mistake}", "3: {mistake}"]
+  }
+}
+
 test "no cell makes it panic" (cells: List<Text>) {
   _ = mistakes_in(header + "a,Echo,," + cells.join(","))
 }
