@@ -49,7 +49,8 @@ a clipping's earliest date, counting back from a later one gives its latest, and
 when they meet. Where the calendar is `complete`, one example is enough.
 
 **notes.csv** has a row for each scan. Its first row names the columns, in any order. Only `file`
-and `paper` have to be there, and a cell is left blank for what you don't know.
+and `paper` have to be there, and a cell is left blank for what you don't know. Columns with no name
+are passed over, and have to be empty.
 
 | Column | What it holds |
 |-|-|

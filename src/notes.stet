@@ -224,10 +224,16 @@ fn misplaced_solutions(notes: [Note]) -> List<Mistake> {
   found
 }
 
-// An unknown column is refused, since a misspelled one would silently lose its evidence.
-fn read_header(cells: [Text]) -> List<Column> {
-  var columns = List<Column>()
+// An unknown column is refused, since a misspelled one would silently lose its evidence. One with
+// a blank name is none.
+fn read_header(cells: [Text]) -> List<Column?> {
+  var columns = List<Column?>()
   for cell in cells {
+    if cell.is_blank() {
+      columns.push(none)
+      continue
+    }
+
     column = Column.from_name(cell.trim().lower_ascii().replace(" ", "_")) else {
       known = Column.all.map(each => each.name).join(", ")
       fail BadLine { message: "\"{cell}\" isn't a column; the columns are {known}" }
@@ -259,13 +265,16 @@ fn holds_a_row(cell: Str, separator: csv.Separator, runs: [Run]) -> Bool {
 }
 
 // A row may leave out its last cells.
-fn row_of(columns: [Column], cells: [Text]) -> Row {
+fn row_of(columns: [Column?], cells: [Text]) -> Row {
   var row = Row { cells: Map() }
   for index, cell in cells {
-    if columns.get(index) is some(column) {
-      row.cells[column] = cell
-    } else if not cell.is_blank() {
-      fail BadLine { message: "there are more cells than columns" }
+    match columns.get(index) {
+      some(some(column)) => row.cells[column] = cell
+      _ if cell.is_blank() => {}
+      some(none) => fail BadLine {
+        message: "\"{cell}\" is in column {index + 1}, which has no name",
+      }
+      none => fail BadLine { message: "there are more cells than columns" }
     }
   }
 
