@@ -230,6 +230,11 @@ test "a ditto mark that takes in a row is named, whatever that row holds" (
     == ["2: a quote takes in another row; is it a ditto mark?"]
 }
 
+test "two ditto marks in one row don't hide the date between them" {
+  expect mistakes_in("file,paper,number,comment,date,weekday\n,Echo,12,\",1930-03-04,\"")
+    == ["2: a quote takes in other cells; is it a ditto mark?"]
+}
+
 test "rows of nothing but ditto marks aren't taken for blank ones" {
   expect mistakes_in("file,paper\n\"\n\"\n")
     == ["2: a quote takes in another row; is it a ditto mark?"]
