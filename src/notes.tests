@@ -235,6 +235,21 @@ test "two ditto marks in one row don't hide the date between them" {
     == ["2: a quote takes in other cells; is it a ditto mark?"]
 }
 
+test "a row is refused wherever it has ditto marks" (is_ditto: [Bool; 5], comment_at: Place) {
+  separator = each(",", ";", "\t")
+  ditto = each("\"", "\" ")
+  var cells: List<Text> = ["a.jpg", "Echo", "", ""]
+  cells.insert(comment_at, "")
+  for at in 0..cells.size {
+    if is_ditto[at] {
+      cells[at] = if is_ditto[..at].has(true) { "\"" } else { ditto }
+    }
+  }
+
+  top = row_with("comment", comment_at, ["file", "paper", "number", "date"], separator)
+  expect mistakes_in(top + cells.join(separator)).is_empty() == not is_ditto.has(true)
+}
+
 test "rows of nothing but ditto marks aren't taken for blank ones" {
   expect mistakes_in("file,paper\n\"\n\"\n")
     == ["2: a quote takes in another row; is it a ditto mark?"]
