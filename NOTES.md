@@ -51,6 +51,8 @@ None.
 - A cell of several lines is a mistake if, spaces aside, it begins with a line break or the
   separator, or if a paper's name stands between its separators. That's how rows look between two
   ditto marks (`"`).
+- A row with fewer cells than columns is a mistake if, spaces aside, one of them begins and ends
+  with the separator. That's how cells look between two ditto marks in one row.
 - Names of papers and runs match in any case, and file names have to match exactly.
 - A paper's folder that's there in another case is used as it is, and a filed scan isn't renamed
   just to change its case. To respell a folder, rename it by hand.

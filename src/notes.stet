@@ -114,8 +114,15 @@ pub fn parse(text: Str, runs: [Run]) -> List<Note> {
           fail BadLine { message: "a quote takes in another row; is it a ditto mark?" }
         }
 
-        if reader.row.all(cell => cell.is_blank()) { continue }
+        has_lost_cells =
+          reader.row.size < columns.size and reader.row.any(cell => holds_cells(cell, separator))
+        if not has_lost_cells and reader.row.all(cell => cell.is_blank()) { continue }
+
         note = read_note(row_of(columns, reader.row), runs, reader.line)
+        if has_lost_cells {
+          fail BadLine { message: "a quote takes in other cells; is it a ditto mark?" }
+        }
+
         if note.file is some(file) and not files.add(file) {
           fail BadLine { message: "{file} already has a note" }
         }
@@ -262,6 +269,12 @@ fn holds_a_row(cell: Str, separator: csv.Separator, runs: [Run]) -> Bool {
   cell.has(separator) and cell.lines().any(line => {
     line.split(separator).any(piece => runs.any(run => is_same_name(run.paper, piece)))
   })
+}
+
+// Two ditto marks in one row make a cell that begins and ends with the separator.
+fn holds_cells(cell: Str, separator: csv.Separator) -> Bool {
+  (first, some(_)) = cell.cut(separator) else return false
+  first.is_blank() and cell.cut_last(separator).1 is some(last) and last.is_blank()
 }
 
 // A row may leave out its last cells.

@@ -256,7 +256,7 @@ test "rows of nothing but ditto marks aren't taken for blank ones" {
 }
 
 test "a quoted comment may have separators and line breaks in other places" {
-  comment = each(", torn", " torn\n", "torn,\n, folded", "; torn\nfolded")
+  comment = each(", torn", ", torn,", " torn\n", "torn,\n, folded", "; torn\nfolded")
   expect notes_in("file,paper,comment\na,Echo,\"{comment}\"\nb,Echo").size == 2
 }
 
