@@ -1,7 +1,10 @@
 # Notes
 
 ## Open questions about the spec
-None.
+- **Should a comment of several lines be refused if it ends as a ditto mark would?** A stray quote
+  that starts a comment, as in `"torn`, runs on to the next quote. If every row that it takes in has
+  a misspelled or blank paper, they pass for a comment, against rule 8. The program accepts that,
+  since the owner wants other comments of several lines to be read.
 
 ## Rules that must always hold
 1. A clipping gets an exact date only when the evidence leaves exactly one, and a range never leaves
@@ -58,8 +61,8 @@ None.
   just to change its case. To respell a folder, rename it by hand.
 - A scan that's found under two names isn't moved, and the collector has to remove one or give it
   a name of its own. A new scan with an old name causes that, and so can a power cut in a rename.
-- A filed scan is found by the form of its path alone, `ANYTHING/1930/1930-03-06 … [first name]`, so
-  that a paper can be renamed. A filed scan that's moved elsewhere is reported as missing.
+- A filed scan is found by the form of its path alone, `ANYTHING/1930/1930-03-06 … [first name]`,
+  so that a paper can be renamed. A filed scan that's moved elsewhere is reported as missing.
 - Links aren't followed or moved, and hidden folders aren't searched.
 - A folder of a paper or a year is removed when its last scan moves on. The folders that the scans
   first came from are always kept. The preview doesn't list the folders that will go.

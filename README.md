@@ -95,6 +95,7 @@ Proved, of the dates:
 - Such a clipping is left unplaced just if a note of its run has a number and a solution that aren't
   `solution-lag` apart, and it doesn't say "yesterday". It then gets no dates, isn't moved and is no
   evidence for any other. An unplaced row with no file is never accepted.
+- A solution's number that's worked out from its row's number is never 0.
 - Dating never loops forever. How long it takes isn't proved. 30,000 notes usually take a second or
   two, but each conflict among hints can add 5 to 65 ms in a calendar of a century.
 
@@ -112,12 +113,12 @@ Proved, of the scans:
 - No folder is removed that's in the path that a note gives for its scan.
 
 Only tested:
-- Reading the two files, which includes finding a note's run and applying `solution-lag`, and
-  listing the folder.
+- Reading the two files, which includes finding a note's run, counting by `solution-lag`, and
+  noticing ditto marks and columns with no name. Listing the folder.
 - How a name spells its dates and numbers, which files a later run takes for filed scans, and which
   names count as the same but for their case.
 - That an example on a day without a puzzle is named by itself, and which reason is given for a scan
-  that has no date.
+  that has no date, down to the row that it names.
 - The text of the preview and the index, and the exit codes. Generated collections are renamed, and
   compared with making their previews' moves by hand.
 - Which other empty folders are removed, and crashes, power cuts and two runs at once.
