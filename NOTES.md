@@ -1,10 +1,7 @@
 # Notes
 
 ## Open questions about the spec
-- **Should a comment of several lines be refused if it ends as a ditto mark would?** A stray quote
-  that starts a comment, as in `"torn`, runs on to the next quote. If every row that it takes in has
-  a misspelled or blank paper, they pass for a comment, against rule 8. The program accepts that,
-  since the owner wants other comments of several lines to be read.
+None.
 
 ## Rules that must always hold
 1. A clipping gets an exact date only when the evidence leaves exactly one, and a range never leaves
@@ -16,7 +13,11 @@
 6. A puzzle is only linked to a solution of the same paper, run and number.
 7. A clipping with only a solution is never dated by a lag that the notes speak against, unless it
    says "yesterday".
-8. No row or cell of the notes is dropped without a word.
+8. No row or cell of the notes is dropped without a word. The owner accepts one exception, which
+   README.md gives: a comment that starts with a stray quote.
+9. A lookup never leaves out a day that the evidence allows, and never lists one that it rules out.
+10. Noting a listed day causes no conflict, and makes exactly as many scans exact as it said.
+11. Answering one lookup never changes another.
 
 ## Other rules that a user would notice
 - Each puzzle has a day to itself, and a run skips no numbers. A paper that skipped or repeated one
@@ -66,3 +67,15 @@
 - Links aren't followed or moved, and hidden folders aren't searched.
 - A folder of a paper or a year is removed when its last scan moves on. The folders that the scans
   first came from are always kept. The preview doesn't list the folders that will go.
+- `lookups` changes nothing, has the preview's mistakes and exit codes, and takes only seconds on
+  30,000 notes. Its blocks go run by run, as papers.txt lists them.
+- A scan is open if it has a range of several days and a place in the count, even if its file is
+  missing. A lone solution goes by its day's puzzle, and two scans of one puzzle count as two.
+- Open scans share a stretch unless a puzzle between them is exact and is mentioned by the run's
+  evidence, even if only as a solution. The stretch with the most open scans comes first, and on a
+  tie the lower one. Its lookup is the puzzle of its middle scan, or the lower of the middle two.
+- A run with a conflict gets no lookups. Its examples that are written as one publishing day,
+  disputed or not, are ordered by number, date and line, and each two neighbors that can't both be
+  right get a line. A range of one day, such as `1930-03-04..1930-03-04`, counts as that day.
+- A lone solution that isn't placed is no evidence for `lookups` either. It isn't open, doesn't end
+  a stretch, and its `solution_day` isn't listed in a conflict.
