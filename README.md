@@ -63,6 +63,10 @@ are passed over, and have to be empty.
 | `solution_day` | When the clipping says that puzzle appeared: `yesterday`, a weekday or a date |
 | `comment` | Anything you like, but no ditto marks, since `"` starts a quoted cell |
 
+Don't start a comment with a stray quote, as in `"torn`, since it runs on to the next quote. If
+every row that it takes in has a misspelled or blank paper, they pass for part of the comment, and
+their evidence is lost without a word.
+
 A clipping with a solution and no number is dated by `solution-lag`, which is 1 if you leave it out.
 The lag is trusted until a row shows otherwise, so a wrong one can give wrong dates. Once any row of
 the run has a number and a solution that aren't that far apart, such a clipping stays put, unless it

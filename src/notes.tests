@@ -260,6 +260,14 @@ test "a quoted comment may have separators and line breaks in other places" {
   expect notes_in("file,paper,comment\na,Echo,\"{comment}\"\nb,Echo").size == 2
 }
 
+// The owner accepts this limit, and README.md gives it.
+test "a comment that starts with a stray quote takes in a row that names no known paper" {
+  start = "file,paper,comment\na,Echo,\"torn\nb,"
+  expect notes_in("{start}{each("Ecko", "")},folded\"").map(note => note.file) == [some("a")]
+  expect mistakes_in("{start}Echo,folded\"")
+    == ["2: a quote takes in another row; is it a ditto mark?"]
+}
+
 test "a solution's cell is checked even if the run isn't known" {
   expect mistakes_in(header + "a,Courier,,10,,,nine")
     == [`2: expected a puzzle's number, but found "nine"`]
