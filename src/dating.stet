@@ -135,7 +135,7 @@ fn clues_of(note: Note) -> List<Clue> {
   clues
 }
 
-fn clues_in_run(all_notes: [Note], run: Size) -> List<Clue> {
+pub fn clues_in_run(all_notes: [Note], run: Size) -> List<Clue> {
   claim evidence.in_order(result)
   claim every clue: Clue { result.has(clue) == is_said(all_notes, run, clue) }
 

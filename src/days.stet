@@ -46,6 +46,8 @@ const weekday_names: [Str; 7] = [
   "Monday", "Tuesday", "Wednesday", "Thursday", "Friday", "Saturday", "Sunday",
 ]
 
+pub fn weekday_name(day: Day) -> Str { weekday_names[date_of(day).weekday() - 1] }
+
 // A set of weekdays, with Monday first.
 pub data Weekdays { included: [Bool; 7] }
 

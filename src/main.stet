@@ -2,6 +2,7 @@
 import cli
 import io
 import system
+import ./advice
 import ./collection { Collection }
 import ./mistakes { BadFile }
 import ./moves
@@ -34,6 +35,7 @@ type Command =
   | preview(folder: cli.File)  // show where each scan would go, and change nothing
   | rename(folder: cli.File)   // show the same, and then move the scans
   | index(folder: cli.File)    // print a CSV table of the scans, their dates and their solutions
+  | lookups(folder: cli.File)  // list the puzzles to look up, and change nothing
 
 Options is cli.Cli { command as "COMMAND" }
 
@@ -77,6 +79,13 @@ fn index(path: Path) -> Exit {
   show(found, report.index(found))
 }
 
+fn lookups(path: Path) -> Exit {
+  claim never uses files except [files.read, io.Folder.lock]
+
+  found = look_at(path)
+  show(found, report.lookups(found.runs, advice.on_all(found.runs, found.notes)))
+}
+
 fn rename(path: Path) -> Exit {
   // Unless it says that it's unfinished, it has made every move in the plan that it showed.
   claim if succeeds and result is not :unfinished {
@@ -104,6 +113,7 @@ fn run(command: Command) -> Exit {
     :preview(folder) => preview(folder.path())
     :rename(folder) => rename(folder.path())
     :index(folder) => index(folder.path())
+    :lookups(folder) => lookups(folder.path())
   } catch e {
     match e {
       io.Error(error) => complain(error.unquoted())

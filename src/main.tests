@@ -198,7 +198,7 @@ test "whatever fails, no scan is lost, and another run finishes the job" with sc
 
 test "two commands at once act as if one ran after the other" with scenarios {
   first = each("rename c", "preview c")
-  second = each("rename c", "preview c")
+  second = each("rename c", "preview c", "lookups c")
   with_usual_collection(() => check_concurrent(first, second))
 }
 
@@ -339,6 +339,7 @@ test "as the notes change, each rename does just what its preview showed" (round
       expect before.size == awkward_names.size + 2
       preview = run_command("preview c")
       expect preview.exit_code <= 1 and run_command("index c").exit_code == preview.exit_code
+      expect run_command("lookups c").exit_code == preview.exit_code
       expect files_on_disk() == before
 
       expect run_command("rename c")
@@ -603,5 +604,176 @@ test "a spreadsheet's empty columns are passed over, unless a row uses one" with
     write_file("c/notes.csv", strayed)
     stderr = "clipfile: notes.csv line 3: \"1930-03-05\" is in column 5, which has no name\n"
     expect run_command("preview c") == CommandResult { exit_code: 2, stderr }
+  })
+}
+
+const open_echo = "paper Echo\ndays mon-sat 1930\n"
+const run_header = "file,paper,run,number,date,weekday,solution,solution_day\n"
+
+test "a lookup that's noted leads to the next one" with scenarios {
+  rows = """
+    ,Echo,,10,1930-03-03,,,
+    a.jpg,Echo,,11,,,,
+    b.jpg,Echo,,13,,,,
+    c.jpg,Echo,,14,,,,
+    d.jpg,Echo,,17,,,,
+    e.jpg,Echo,,19,,,,
+    f.jpg,Echo,,20,1930-03-15,,,
+    """
+  stdout = """
+    Echo: look up No 14 (5 open, No 11 to No 19)
+      1930-03-07 Friday settles 3
+      1930-03-08 Saturday settles 3
+
+    Lookups: 1. Open scans: 5. Runs with a conflict: 0.
+
+    """
+  next = """
+    Echo: look up No 17 (2 open, No 17 to No 19)
+      1930-03-11 Tuesday settles 1
+      1930-03-12 Wednesday settles 2
+
+    Lookups: 1. Open scans: 2. Runs with a conflict: 0.
+
+    """
+  with_files(
+    open_echo,
+    run_header + rows,
+    ["a.jpg", "b.jpg", "c.jpg", "d.jpg", "e.jpg", "f.jpg"],
+    () => {
+      expect run_command("lookups c") == CommandResult { stdout }
+
+      write_file("c/notes.csv", run_header + rows + "\n,Echo,,14,1930-03-07,,,")
+      expect run_command("lookups c") == CommandResult { stdout: next }
+    },
+  )
+}
+
+test "lone solutions and second scans are open, and the days may have gaps" with scenarios {
+  rows = """
+    ,Echo,,10,1930-03-03,,,
+    a.jpg,Echo,,11,,,,
+    b.jpg,Echo,,14,,,previous,yesterday
+    c.jpg,Echo,,14,,,,
+    d.jpg,Echo,,,,,15,
+    e.jpg,Echo,,,1930-03-01..1930-03-31,,,
+    ,Echo,,18,1930-03-15,,,
+    """
+  stdout = """
+    Echo: look up No 14 (4 open, No 11 to No 16)
+      1930-03-07 Friday settles 3
+      1930-03-08 Saturday settles 2
+      1930-03-11 Tuesday settles 3
+
+    Lookups: 1. Open scans: 4. Runs with a conflict: 0.
+
+    """
+  with_files(open_echo, run_header + rows, ["a.jpg", "b.jpg", "c.jpg", "d.jpg", "e.jpg"], () => {
+    expect run_command("lookups c") == CommandResult { stdout }
+  })
+}
+
+test "a solution's exact date parts two stretches, and many days are one line" with scenarios {
+  rows = """
+    ,Echo,,10,1930-03-03,,,
+    a.jpg,Echo,,11,,,,
+    ,Echo,,12,1930-03-11,,,
+    b.jpg,Echo,,13,,,,
+    c.jpg,Echo,,17,,,15,1930-03-21
+    d.jpg,Echo,,18,,,,
+    ,Echo,,20,1930-03-28,,,
+    e.jpg,Echo,,,,,12,
+    """
+  stdout = """
+    Echo: look up No 17 (2 open, No 17 to No 18)
+      1930-03-24 Monday settles 1
+      1930-03-25 Tuesday settles 2
+
+    Echo: look up No 11 (1 open, No 11 to No 11)
+      1930-03-04 Tuesday settles 1
+      1930-03-05 Wednesday settles 1
+      1930-03-06 Thursday settles 1
+      1930-03-07 Friday settles 1
+      1930-03-08 Saturday settles 1
+      1930-03-10 Monday settles 1
+
+    Echo: look up No 13 (1 open, No 13 to No 13)
+      some day from 1930-03-12 to 1930-03-19
+
+    Lookups: 3. Open scans: 4. Runs with a conflict: 0.
+
+    """
+  with_files(open_echo, run_header + rows, ["a.jpg", "b.jpg", "c.jpg", "d.jpg", "e.jpg"], () => {
+    expect run_command("lookups c") == CommandResult { exit_code: 1, stdout }
+  })
+}
+
+test "a conflict among hints has only its heading" with scenarios {
+  papers_text = """
+    paper Echo
+      days mon-sat 1930
+    paper Post
+      days sun 1930
+      complete 1930
+    """
+  rows = """
+    ,Echo,,10,1930-03-03,,,
+    a.jpg,Echo,,11,,fri,,
+    ,Echo,,12,1930-03-05,,,
+    ,Post,,40,1930-10-05,,,
+    p.jpg,Post,,42,,,,
+    """
+  stdout = """
+    Echo: settle its conflict first
+
+    Lookups: 0. Open scans: 0. Runs with a conflict: 1.
+
+    """
+  with_files(papers_text, run_header + rows, ["a.jpg", "p.jpg"], () => {
+    expect run_command("lookups c") == CommandResult { exit_code: 1, stdout }
+  })
+}
+
+test "with nothing to look up, there are only the totals" with scenarios {
+  rows = """
+    ,Echo,,10,1930-03-03,,,
+    a.jpg,Echo,,11,,,,
+    ,Echo,,12,1930-03-05,,,
+    """
+  stdout = """
+    Lookups: 0. Open scans: 0. Runs with a conflict: 0.
+
+    """
+  with_files(open_echo, run_header + rows, ["a.jpg"], () => {
+    expect run_command("lookups c") == CommandResult { stdout }
+  })
+}
+
+test "a missing scan is open, and an unplaced solution is no evidence" with scenarios {
+  rows = """
+    ,Echo,,10,1930-03-03,,8,
+    gone.jpg,Echo,,11,,,,
+    a.jpg,Echo,,,,,12,1930-03-05
+    b.jpg,Echo,,13,,,,
+    ,Echo,,14,1930-03-08,,,
+    """
+  stdout = """
+    Echo: look up No 11 (2 open, No 11 to No 13)
+      1930-03-04 Tuesday settles 1
+      1930-03-05 Wednesday settles 2
+
+    Lookups: 1. Open scans: 2. Runs with a conflict: 0.
+
+    """
+  with_files(open_echo, run_header + rows, ["a.jpg", "b.jpg"], () => {
+    expect run_command("lookups c") == CommandResult { exit_code: 1, stdout }
+  })
+}
+
+test "lookups has the preview's mistakes" with scenarios {
+  with_collection("a.jpg,Echo,ten\nb.jpg,Echo,1,,noday", [], () => {
+    if each(false, true) { remove_file("c/papers.txt") }
+    refused = run_command("lookups c")
+    expect refused.exit_code == 2 and refused == run_command("preview c")
   })
 }

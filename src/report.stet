@@ -1,11 +1,13 @@
-// The preview and the index that the collector reads.
+// The preview, the index and the lookups that the collector reads.
 import csv
 import printf
+import ./advice { Advice }
 import ./collection { Collection }
 import ./conflicts { Conflict }
 import ./days
 import ./evidence { Clue }
 import ./links
+import ./lookups { Lookup }
 import ./notes
 import ./papers { Run }
 import ./plan { Hold, Scan }
@@ -199,4 +201,40 @@ pub fn index(collection: Collection) -> Text {
   }
 
   out.take_text()
+}
+
+// What to look up at the library, given the advice on each run.
+pub fn lookups(runs: [Run], advised: [Advice]) -> Text {
+  var sections = List<Text>(), lookup_count = 0, open_count = 0, conflict_count = 0
+  for position, run in runs {
+    match advised[position] {
+      :look_up(chosen) => {
+        for lookup in chosen { sections.push(lookup_section(run, lookup)) }
+        lookup_count += chosen.size
+        open_count += chosen.sum(lookup => lookup.open.size)
+      }
+      :settle_conflict => {
+        sections.push(section("{run.title()}: settle its conflict first", []))
+        conflict_count += 1
+      }
+    }
+  }
+
+  sections.push(
+    "Lookups: {lookup_count}. Open scans: {open_count}. Runs with a conflict: {conflict_count}.\n"
+  )
+  sections.join("\n")
+}
+
+fn lookup_section(run: Run, lookup: Lookup) -> Text {
+  open = lookup.open
+  stretch = "{open.size} open, No {open[0]} to No {open[open.size - 1]}"
+  lines: List<Text> = match lookup.findings {
+    :listed(found) => found.map(finding => {
+      "{days.date_of(finding.day)} {days.weekday_name(finding.day)} settles {finding.settles}"
+    })
+    :some_day(span) => ["some day from {span.describe()}"]
+  }
+
+  section("{run.title()}: look up No {lookup.number} ({stretch})", lines)
 }
