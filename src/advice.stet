@@ -3,10 +3,11 @@ import ./calendar { Schedule }
 import ./dating
 import ./evidence { Number }
 import ./lookups { Lookup }
+import ./miscounts { Miscount }
 import ./notes { Note }
 import ./papers { Run }
 
-pub type Advice = look_up(List<Lookup>) | settle_conflict
+pub type Advice = look_up(List<Lookup>) | settle_conflict(List<Miscount>)
 
 // The puzzle of each scan that has a place in the run's count, whether or not its file is there.
 fn counted_scans(all_notes: [Note], run: Size) -> List<Number> {
@@ -18,8 +19,8 @@ fn counted_scans(all_notes: [Note], run: Size) -> List<Number> {
 fn on_run(schedule: Schedule, all_notes: [Note], run: Size) -> Advice {
   calendar = schedule.calendar()
   clues = dating.clues_in_run(all_notes, run)
-  chosen =
-    lookups.choose(calendar, clues, counted_scans(all_notes, run)) else return :settle_conflict
+  chosen = lookups.choose(calendar, clues, counted_scans(all_notes, run))
+    else return :settle_conflict(miscounts.find(calendar, clues))
   :look_up(chosen)
 }
 

@@ -777,3 +777,66 @@ test "lookups has the preview's mistakes" with scenarios {
     expect refused.exit_code == 2 and refused == run_command("preview c")
   })
 }
+
+test "a run with a conflict shows where its calendar is over, and others get lookups"
+    with scenarios {
+  papers_text = """
+    paper Echo
+    run daily
+      days mon-sat 1930
+      complete 1930
+      doubtful 1930-03-20
+    run prize
+      days sun 1930
+    """
+  rows = """
+    ,Echo,daily,10,1930-03-03,,,
+    ,Echo,daily,16,1930-03-10,,,
+    a.jpg,Echo,daily,20,,,,
+    ,Echo,daily,25,1930-03-24,,,
+    ,Echo,daily,31,1930-03-31,,,
+    b.jpg,Echo,daily,40,,,,
+    ,Echo,prize,1,1930-01-05,,,
+    c.jpg,Echo,prize,2,,,,
+    ,Echo,prize,3,1930-01-26,,,
+    """
+  stdout = """
+    Echo (daily): settle its conflict first
+      No 16 (1930-03-10, line 3) to No 25 (1930-03-24, line 5): the calendar is 2 over
+
+    Echo (prize): look up No 2 (1 open, No 2 to No 2)
+      1930-01-12 Sunday settles 1
+      1930-01-19 Sunday settles 1
+
+    Lookups: 1. Open scans: 1. Runs with a conflict: 1.
+
+    """
+  with_files(papers_text, run_header + rows, ["a.jpg", "b.jpg", "c.jpg"], () => {
+    expect run_command("lookups c") == CommandResult { exit_code: 1, stdout }
+  })
+}
+
+test "each two neighboring examples that can't both be right get a line" with scenarios {
+  rows = """
+    ,Echo,,10,1930-03-03,,,
+    ,Echo,,12,1930-03-01..1930-03-31,,,
+    ,Echo,,15,1930-03-09,,,
+    ,Echo,,20,1930-03-12,,,
+    a.jpg,Echo,,30,1930-03-26,,,
+    ,Echo,,30,1930-03-25,,,
+    b.jpg,Echo,,41,,,previous,1930-03-26
+    ,Echo,,50,1930-05-01,,,
+    """
+  stdout = """
+    Echo: settle its conflict first
+      No 10 (1930-03-03, line 2) to No 20 (1930-03-12, line 5): the calendar is 2 short
+      No 30 (1930-03-25, line 7) to No 30 (1930-03-26, line 6): one puzzle has two dates
+      No 30 (1930-03-26, line 6) to No 40 (1930-03-26, line 8): the dates are out of order
+
+    Lookups: 0. Open scans: 0. Runs with a conflict: 1.
+
+    """
+  with_files(open_echo, run_header + rows, ["a.jpg", "b.jpg"], () => {
+    expect run_command("lookups c") == CommandResult { exit_code: 1, stdout }
+  })
+}

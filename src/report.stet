@@ -8,6 +8,7 @@ import ./days
 import ./evidence { Clue }
 import ./links
 import ./lookups { Lookup }
+import ./miscounts { Example, Miscount }
 import ./notes
 import ./papers { Run }
 import ./plan { Hold, Scan }
@@ -213,8 +214,9 @@ pub fn lookups(runs: [Run], advised: [Advice]) -> Text {
         lookup_count += chosen.size
         open_count += chosen.sum(lookup => lookup.open.size)
       }
-      :settle_conflict => {
-        sections.push(section("{run.title()}: settle its conflict first", []))
+      :settle_conflict(found) => {
+        lines = found.map(miscount => describe_miscount(miscount))
+        sections.push(section("{run.title()}: settle its conflict first", lines))
         conflict_count += 1
       }
     }
@@ -237,4 +239,19 @@ fn lookup_section(run: Run, lookup: Lookup) -> Text {
   }
 
   section("{run.title()}: look up No {lookup.number} ({stretch})", lines)
+}
+
+fn describe_miscount(miscount: Miscount) -> Text {
+  fault = match miscount.fault {
+    :two_dates => "one puzzle has two dates"
+    :out_of_order => "the dates are out of order"
+    :short(count) => "the calendar is {count} short"
+    :over(count) => "the calendar is {count} over"
+  }
+
+  "{describe_example(miscount.earlier)} to {describe_example(miscount.later)}: {fault}"
+}
+
+fn describe_example(example: Example) -> Text {
+  "No {example.number} ({days.date_of(example.day)}, line {example.line})"
 }
