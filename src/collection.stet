@@ -123,7 +123,11 @@ spec fn stay_put(scans: [Scan], run: Int, low: Int, high: Int) -> Bool {
   }
 }
 
-pub fn survey(folder: io.Folder) -> Collection {
+// What's in a collection's folder, before anything is worked out from it.
+pub type Contents { pub readonly runs: List<Run>, pub readonly notes: List<Note>, listing: Listing }
+  claim notes.files_differ(@notes) and notes.are_rightly_unplaced(@runs, @notes)
+
+pub fn read(folder: io.Folder) -> Contents {
   claim never uses files except [files.read]
 
   // No run or note is left out.
@@ -137,9 +141,16 @@ pub fn survey(folder: io.Folder) -> Collection {
 
   runs = papers.parse(folder.read_text(papers.file_name))
   all_notes = notes.parse(folder.read_text(notes.file_name), runs)
-  dated = dating.date_all(runs, all_notes)
   entries = folder.walk("", below => not plan.is_hidden(below))
   listing = Map.of(entries, entry => (entry.name, entry.stat.kind))
+  Contents { runs, notes: all_notes, listing }
+}
+
+pub fn Collection.new(take contents: Contents) -> Collection {
+  claim identical(result.runs, contents.runs) and identical(result.notes, contents.notes)
+
+  Contents { runs, notes: all_notes, listing } = take contents
+  dated = dating.date_all(runs, all_notes)
   filing = plan.make(plan.spelled_as_on_disk(runs, listing), all_notes, dated.verdicts, listing)
   proof rules_reach_scans(runs, all_notes, dated.conflicts, dated.verdicts, filing.scans)
   Collection {

@@ -3,7 +3,7 @@ import cli
 import io
 import system
 import ./advice
-import ./collection { Collection }
+import ./collection { Collection, Contents }
 import ./mistakes { BadFile }
 import ./moves
 import ./report
@@ -49,41 +49,46 @@ table Exit        | code: u8 {
 fn complain(message: Str) { Log.line("clipfile: {system.unquoted_line(message)}") }
 
 // Prints the output of a command, and returns how it went.
-fn show(found: Collection, output: Str) -> Exit {
+fn show(needs_attention: Bool, output: Str) -> Exit {
   io.write_stdout(output) catch e {
     complain("the output is incomplete: {e.unquoted()}")
     return :unfinished
   }
 
-  if found.needs_attention() { :needs_attention } else { :done }
+  if needs_attention { :needs_attention } else { :done }
 }
 
 // The lock keeps this from seeing another run's renames halfway through.
-fn look_at(path: Path) -> Collection {
+fn look_at(path: Path) -> Contents {
   folder = io.Folder.open_to_read(path)
   _lock = folder.lock(shared: true)
-  collection.survey(folder)
+  collection.read(folder)
 }
 
 fn preview(path: Path) -> Exit {
   claim never uses files except [files.read, io.Folder.lock]
 
-  found = look_at(path)
-  show(found, report.preview(found))
+  found = Collection(look_at(path))
+  show(found.needs_attention(), report.preview(found))
 }
 
 fn index(path: Path) -> Exit {
   claim never uses files except [files.read, io.Folder.lock]
 
-  found = look_at(path)
-  show(found, report.index(found))
+  found = Collection(look_at(path))
+  show(found.needs_attention(), report.index(found))
 }
 
 fn lookups(path: Path) -> Exit {
   claim never uses files except [files.read, io.Folder.lock]
 
-  found = look_at(path)
-  show(found, report.lookups(found.runs, advice.on_all(found.runs, found.notes)))
+  contents = look_at(path)
+  advised = advice.on_all(contents.runs, contents.notes)
+  output = report.lookups(contents.runs, advised)
+
+  // Naming every conflict among hints can take minutes, and one is enough for the exit code.
+  has_conflict = advised.any(on_run => on_run is :settle_conflict(_))
+  show(has_conflict or Collection(contents).needs_attention(), output)
 }
 
 fn rename(path: Path) -> Exit {
@@ -96,8 +101,8 @@ fn rename(path: Path) -> Exit {
 
   folder = io.Folder.open_to_edit(path)
   _lock = folder.lock()
-  found = collection.survey(folder)
-  shown = show(found, report.preview(found))
+  found = Collection(collection.read(folder))
+  shown = show(found.needs_attention(), report.preview(found))
   if shown is :unfinished {
     complain("nothing was renamed")
     return shown
@@ -105,7 +110,7 @@ fn rename(path: Path) -> Exit {
 
   problems = moves.carry_out(folder, found.plan)
   for problem in problems { complain(problem) }
-  if problems.is_empty() { show(found, "Done.\n") } else { :unfinished }
+  if problems.is_empty() { show(found.needs_attention(), "Done.\n") } else { :unfinished }
 }
 
 fn run(command: Command) -> Exit {
