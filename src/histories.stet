@@ -75,6 +75,23 @@ pub spec fn could_be_on(calendar: Calendar, clues: [Clue], number: Int, day: Day
   }
 }
 
+// The clues leave this puzzle only one day.
+pub spec fn is_exact(calendar: Calendar, clues: [Clue], number: Int) -> Bool {
+  opaque
+  every a: History {
+    every b: History {
+      if explains(calendar, a, clues) and explains(calendar, b, clues) {
+        day_in(calendar, a, number) == day_in(calendar, b, number)
+      }
+    }
+  }
+}
+
+pub proof fn one_day_is_exact(calendar: Calendar, clues: [Clue], number: Int, span: Span) {
+  require is_range_of(calendar, clues, number, span)
+  claim is_exact(calendar, clues, number) == (span.first == span.last)
+}
+
 // The positions that a history gives to the clues fit them.
 pub spec fn positions_in(calendar: Calendar, history: History, clues: [Clue]) -> [Int] {
   opaque

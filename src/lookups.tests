@@ -1,7 +1,6 @@
 import arrays
 import random
 import ./calendar { Issue }
-import ./days { Span }
 import ./evidence { Fact }
 import ./findings { Finding }
 import ./helpers { appeared, dated, march, weekdays }
@@ -36,9 +35,9 @@ type Days = [(Happened, Known); 11]
 const weekday_words = ["mon", "tue", "wed", "thu", "fri", "sat", "sun"]
 
 // The puzzle on day `history[n]` is No n. Each history is one way that the paper could have run.
-type History = Map<Int, Int>
+type Printed = Map<Int, Int>
 
-fn holds_in(history: History, clue: Clue) -> Bool {
+fn holds_in(history: Printed, clue: Clue) -> Bool {
   day = history.get(clue.number) else return false
   match clue.fact {
     :appeared => true
@@ -48,7 +47,7 @@ fn holds_in(history: History, clue: Clue) -> Bool {
   }
 }
 
-fn histories_for(calendar: Calendar, clues: [Clue]) -> List<History> {
+fn histories_for(calendar: Calendar, clues: [Clue]) -> List<Printed> {
   var printings: List<List<Int>> = [[]]
   for issue in calendar.issues {
     longer = printings.map(printing => printing + [issue.day])
@@ -65,7 +64,7 @@ fn histories_for(calendar: Calendar, clues: [Clue]) -> List<History> {
     .filter(history => clues.all(clue => holds_in(history, clue)))
 }
 
-fn days_of(possible: [History], number: Int) -> List<Int> {
+fn days_of(possible: [Printed], number: Int) -> List<Int> {
   Set.of(possible.map(history => history[number])).keys().sorted()
 }
 
