@@ -1,7 +1,10 @@
 // Finds where the count goes wrong in a run with a conflict, by comparing neighboring examples.
+part proofs/miscounts
+
 import ./calendar { Calendar }
-import ./days { Day }
+import ./days { Day, Span }
 import ./evidence { Clue, Number }
+import ./histories { History, can_all_be_true }
 
 // An example that's dated to one day, on which its run may have published.
 pub data Example { number: Number, day: Day, line: Int }
@@ -14,15 +17,59 @@ pub type Fault =
 
 pub data Miscount { earlier: Example, later: Example, fault: Fault }
 
+spec fn Example.clue(self) -> Clue {
+  Clue { number: @number, fact: :dated(Span { first: @day, last: @day }), line: @line }
+}
+
+spec fn has_issue(calendar: Calendar, example: Example) -> Bool {
+  any issue in calendar.issues { issue.day == example.day }
+}
+
+// Whether this is wrong with two examples, counting the days and the numbers strictly between them.
+spec fn is_fault_of(calendar: Calendar, earlier: Example, later: Example, fault: Fault) -> Bool {
+  numbers = later.number - earlier.number - 1
+  are_in_order = earlier.number < later.number and earlier.day < later.day
+  match fault {
+    :two_dates => earlier.number == later.number and earlier.day != later.day
+    :out_of_order => earlier.number < later.number and later.day <= earlier.day
+    :short(count) => are_in_order
+      and count > 0
+      and numbers - count == calendar.issues.count(issue => earlier.day < issue.day < later.day)
+    :over(count) => are_in_order
+      and count > 0
+      and numbers + count
+        == calendar.issues.count(issue => issue.is_sure and earlier.day < issue.day < later.day)
+  }
+}
+
+// Both examples are among the clues, they can't both be right, and the fault says why.
+pub spec fn is_real(calendar: Calendar, clues: [Clue], miscount: Miscount) -> Bool {
+  opaque
+  (earlier, later) = (miscount.earlier, miscount.later)
+  clues.has(earlier.clue())
+    and clues.has(later.clue())
+    and not can_all_be_true(calendar, [earlier.clue(), later.clue()])
+    and is_fault_of(calendar, earlier, later, miscount.fault)
+}
+
 fn example_of(calendar: Calendar, clue: Clue) -> Example? {
+  claim if result is some(example) { example.clue() == clue and has_issue(calendar, example) }
+
   :dated(span) = clue.fact else return none
-  has_issue = calendar.first_from(span.first) <= calendar.last_until(span.last)
-  if not (span.is_one_day() and has_issue) { return none }
+  may_publish = calendar.first_from(span.first) <= calendar.last_until(span.last)
+  if not (span.is_one_day() and may_publish) { return none }
 
   Example { number: clue.number, day: span.first, line: clue.line }
 }
 
 fn fault_between(calendar: Calendar, earlier: Example, later: Example) -> Fault? {
+  proved require earlier.number <= later.number,
+    has_issue(calendar, earlier),
+    has_issue(calendar, later)
+  claim if result is some(fault) { is_fault_of(calendar, earlier, later, fault) }
+  claim (result is none) == can_all_be_true(calendar, [earlier.clue(), later.clue()])
+
+  proof two_agree(calendar, earlier, later)
   if earlier.number == later.number {
     return if earlier.day == later.day { none } else { :two_dates }
   }
@@ -31,6 +78,7 @@ fn fault_between(calendar: Calendar, earlier: Example, later: Example) -> Fault?
 
   from = calendar.last_until(earlier.day)
   to = calendar.first_from(later.day)
+  proof counts_between(calendar, earlier.day, later.day, from, to)
   numbers = later.number - earlier.number - 1
   issues = to - from - 1
   if issues < numbers { return :short(numbers - issues) }
@@ -40,12 +88,16 @@ fn fault_between(calendar: Calendar, earlier: Example, later: Example) -> Fault?
 }
 
 pub fn find(calendar: Calendar, clues: [Clue]) -> List<Miscount> {
+  claim every miscount in result { is_real(calendar, clues, miscount) }
+
   examples = clues
     .filter_map(clue => example_of(calendar, clue))
     .sorted_by(example => (example.number, example.day, example.line))
 
   var found = List<Miscount>()
   for at in 1..examples.size {
+    invariant every miscount in found { is_real(calendar, clues, miscount) }
+
     (earlier, later) = (examples[at - 1], examples[at])
     if fault_between(calendar, earlier, later) is some(fault) {
       found.push(Miscount { earlier, later, fault })
