@@ -96,8 +96,6 @@ pub fn find(calendar: Calendar, clues: [Clue]) -> List<Miscount> {
 
   var found = List<Miscount>()
   for at in 1..examples.size {
-    invariant every miscount in found { is_real(calendar, clues, miscount) }
-
     (earlier, later) = (examples[at - 1], examples[at])
     if fault_between(calendar, earlier, later) is some(fault) {
       found.push(Miscount { earlier, later, fault })

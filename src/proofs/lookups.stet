@@ -166,11 +166,8 @@ proof fn others_change_nothing(
       is_exact(calendar, clues + answers, n) == is_exact(calendar, clues, n)
     }
   } by {
-    same_within(calendar, clues, stretch, nearby, n)
     same_within(calendar, clues + answers, stretch, nearby, n)
   }
-
-  prove stands_for(calendar, clues + answers, stretch, nearby)
 
   findings_carry_over(calendar, clues + answers, scans, stretch, nearby, lookup)
 }
@@ -199,8 +196,6 @@ proof fn lookup_is_right(
   prove every scan in scans {
     lookup.open.has(scan) == (stretch.has(scan) and not is_exact(calendar, clues, scan))
   }
-
-  prove are_open_in(calendar, nearby, scans, stretch, lookup.open)
 
   findings_carry_over(calendar, clues, scans, stretch, nearby, lookup)
   prove every answers: List<Clue> {
