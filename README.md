@@ -8,6 +8,7 @@ calendar. It files them by paper and year, and links each puzzle to its solution
     tmp/clipfile preview tmp/scans    # shows where each scan would go, and changes nothing
     tmp/clipfile rename tmp/scans     # shows the same, and then moves the scans
     tmp/clipfile index tmp/scans      # prints a CSV table of the scans, dates and solutions
+    tmp/clipfile lookups tmp/scans    # lists the puzzles to look up, and changes nothing
 
 Part of that preview:
 
@@ -76,6 +77,43 @@ always goes by the lag, so write the solution's number where the paper did other
 If a run's first puzzles carry the last solutions of the run before, leave their `solution` and
 `solution_day` blank, since links never cross runs.
 
+## A visit to the library
+A scan is *open* if it has a place in the count and a range of several days. For each stretch of
+open scans between exact dates, `lookups` names the puzzle in the middle:
+
+    $ tmp/clipfile lookups tmp/scans
+    Daily Courier: look up No 310 (2 open, No 310 to No 312)
+      1931-01-02 Friday settles 1
+      1931-01-03 Saturday settles 2
+
+    Lookups: 1. Open scans: 2. Runs with a conflict: 0.
+
+Those are the days that the evidence allows it, and how many scans each would make exact. Say that
+the microfilm has it on the Friday. Note that in a row with no file, and run it again:
+
+    $ echo ',Daily Courier,310,1931-01-02' >> tmp/scans/notes.csv
+    $ tmp/clipfile lookups tmp/scans
+    Daily Courier: look up No 312 (1 open, No 312 to No 312)
+      1931-01-05 Monday settles 1
+      1931-01-06 Tuesday settles 1
+
+    Lookups: 1. Open scans: 1. Runs with a conflict: 0.
+
+Answering one lookup never changes another, so you can do them all in one visit. If a puzzle has
+more than six possible days, there's only a line such as `some day from 1930-03-12 to 1930-03-19`.
+Both of its ends are possible, but some days between them may not be.
+
+A run with a conflict gets no lookups. It gets a line for each two neighboring examples that can't
+both be right, among those that are dated to one publishing day:
+
+    Echo (daily): settle its conflict first
+      No 16 (1930-03-10, line 3) to No 25 (1930-03-24, line 5): the calendar is 2 over
+
+If the examples are right, a calendar that's *short* lacks publishing days between them. One that's
+*over* is called `complete` there, but misses a break. Add the `break` if you know when it was. If
+you don't, `doubtful` can mend it, as `doubtful 1930-03-11..1930-03-23` does here. If there's only
+the heading, `preview` names the clues that conflict.
+
 ## What's proved, and what's tested
 The proofs start from the schedules, the notes and the list of files as they were read. They end at
 the calls that rename, and say nothing of a run that panics. src/collection.stet has the main
@@ -113,16 +151,31 @@ Proved, of the scans:
   every one of those moves, or else ends as unfinished.
 - A puzzle is linked to just the scans whose notes have its run, and its number as their solution.
 - The only changes to the disk are making folders, removing empty ones, and renames that refuse to
-  replace a file. `preview` and `index` only read and lock the folder.
+  replace a file. `preview`, `index` and `lookups` only read and lock the folder.
 - No folder is removed that's in the path that a note gives for its scan.
 
+Proved, of the lookups (src/advice.stet has the main claim):
+- A run is told to settle its conflict just if its notes can't all be true. In any other, each
+  scan that has a place in the count and isn't exact belongs to just one lookup.
+- A lookup lists just the days that the evidence allows its puzzle, in order. If there are more than
+  six, it gives the first and the last.
+- Noting a listed day causes no conflict, and makes exactly as many of the run's scans exact as it
+  says.
+- A lookup's days and counts stay right, and its scans stay open, whatever is noted of the other
+  lookups' puzzles, so long as that causes no conflict.
+- The two examples on a conflict's line are in the notes and can't both be right, and the reason and
+  its count are true.
+
 Only tested:
+- Where the stretches are parted, which puzzle of each is chosen, and their order. That a conflict
+  lists every pair of neighbors that it should, and no other pair. That `lookups` takes a second or
+  two on 30,000 notes, however many conflicts they have.
 - Reading the two files, which includes finding a note's run, counting by `solution-lag`, and
   noticing ditto marks and columns with no name. Listing the folder.
 - How a name spells its dates and numbers, which files a later run takes for filed scans, and which
   names count as the same but for their case.
 - That an example on a day without a puzzle is named by itself, and which reason is given for a scan
   that has no date, down to the row that it names.
-- The text of the preview and the index, and the exit codes. Generated collections are renamed, and
-  compared with making their previews' moves by hand.
+- The text of the preview, the index and the lookups, and the exit codes. Generated collections are
+  renamed, and compared with making their previews' moves by hand.
 - Which other empty folders are removed, and crashes, power cuts and two runs at once.
