@@ -91,7 +91,7 @@ pub spec fn are_lookups_for(
 }
 
 spec fn are_apart(chosen: [Lookup]) -> Bool {
-  every a in chosen {
+  chosen.all_distinct(lookup => lookup.number) and every a in chosen {
     every b in chosen {
       a == b or every scan in a.open { not b.open.has(scan) }
     }
