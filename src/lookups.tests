@@ -1,4 +1,3 @@
-import arrays
 import random
 import ./calendar { Issue }
 import ./evidence { Fact }
@@ -132,7 +131,7 @@ test "the lookups are those found by trying every history" (truth: Days) {
 // Generated values lean toward the first cases, and so toward runs with few puzzles.
 test "so are those of evenly mixed runs" (seed: u32) {
   var rng = random.new(seed)
-  compare_with_model(
-    arrays.map([0; 11], _ => (Happened.all[rng.below(4)], Known.all[rng.below(8)]))
-  )
+  var truth: Days = [(:closed, :nothing); 11]
+  for edit day in truth { day = (Happened.all[rng.below(4)], Known.all[rng.below(8)]) }
+  compare_with_model(truth)
 }
