@@ -1,7 +1,9 @@
 # Notes
 
 ## Open questions about the spec
-None.
+- Should a scan with a printed date be filed even when it's caught in a conflict? For now it stays
+  put like any other, since filing it could break rules 1 to 3. That's so even if papers.txt is to
+  blame, as when it leaves no day for the puzzle before or after the printed one.
 
 ## Rules that must always hold
 1. A clipping gets an exact date only when the evidence leaves exactly one, and a range never leaves
@@ -18,6 +20,8 @@ None.
 9. A lookup never leaves out a day that the evidence allows, and never lists one that it rules out.
 10. Noting a listed day causes no conflict, and makes exactly as many scans exact as it said.
 11. Answering one lookup never changes another.
+12. A scan with a printed date is never renamed to another day, or to a range.
+13. Notes with no `!` mark get the answers that they would if there were no such mark.
 
 ## Other rules that a user would notice
 - Each puzzle has a day to itself, and a run skips no numbers. A paper that skipped or repeated one
@@ -46,10 +50,16 @@ None.
   `solution-lag`. If another note shows that solution with a different puzzle, it's a mistake until
   the clipping is given the number of its day's puzzle.
 - Once a row of a run gives a number and a solution that aren't `solution-lag` apart, the run's
-  other lone solutions aren't placed, unless they say "yesterday". Such a scan gets no dates, even
-  if its row has one, and stays put, even if it was filed. It dates no others, and is still linked.
-  Its reason names the first row that's against the lag. With no file, the row is a mistake.
-- A clipping with no number and no solution goes by its own date and weekday.
+  other lone solutions aren't placed, unless they say "yesterday". Unless its date is printed, such
+  a scan gets no dates, even if its row has one, and stays put, even if it was filed. It dates no
+  others, and is still linked. Its reason names the first row that's against the lag. With no file,
+  the row is a mistake, even with a printed date.
+- A clipping with no number and no solution goes by its own date and weekday. So does a lone
+  solution that isn't placed, if its date is printed.
+- A printed day that a run's calendar lacks is a doubtful day for all of that run's notes, even if
+  its own row is disputed or isn't placed.
+- A printed date doesn't overrule its own row's `weekday`. If they disagree, the scan stays put.
+- A row with no file needs a number or a solution, even if its date is printed.
 - A mistake in either file, even an unknown column, stops everything, since the lost evidence could
   hide a conflict.
 - A cell of several lines is a mistake if, spaces aside, it begins with a line break or the
@@ -78,4 +88,5 @@ None.
   disputed or not, are ordered by number, date and line, and each two neighbors that can't both be
   right get a line. A range of one day, such as `1930-03-04..1930-03-04`, counts as that day.
 - A lone solution that isn't placed is no evidence for `lookups` either. It isn't open, doesn't end
-  a stretch, and its `solution_day` isn't listed in a conflict.
+  a stretch, and its `solution_day` isn't listed in a conflict. Only a printed day that it adds to
+  the calendar counts.
