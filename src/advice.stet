@@ -18,7 +18,7 @@ spec fn is_advice_on(schedule: Schedule, all_notes: [Note], run: Int, advice: Ad
   scans = with_files.filter_map(note => note.printed_with)
   any calendar: Calendar {
     any clues: List<Clue> {
-      is_calendar_of(schedule, calendar)
+      is_calendar_of(schedule, [], calendar)
         and (every clue: Clue { clues.has(clue) == dating.is_said(all_notes, run, clue) })
         and can_all_be_true(calendar, clues) == (advice is :look_up(_))
         and match advice {

@@ -94,16 +94,23 @@ spec fn is_sure_day(schedule: Schedule, day: Day) -> Bool {
     and any span in schedule.complete { span.first <= day <= span.last }
 }
 
-// The calendar has just the days that the schedule allows, with just the sure ones marked.
-pub spec fn is_calendar_of(schedule: Schedule, calendar: Calendar) -> Bool {
-  (every issue in calendar.issues {
-    is_publishing_day(schedule, issue.day) and issue.is_sure == is_sure_day(schedule, issue.day)
-  })
-    and every day: Day {
-      if is_publishing_day(schedule, day) {
-        any issue in calendar.issues { issue.day == day }
-      }
+// A day that the schedule allows is as sure as it says. Any other has to be printed, and isn't
+// sure.
+spec fn is_issue_of(schedule: Schedule, printed: [Day], issue: Issue) -> Bool {
+  if is_publishing_day(schedule, issue.day) {
+    issue.is_sure == is_sure_day(schedule, issue.day)
+  } else {
+    printed.has(issue.day) and not issue.is_sure
+  }
+}
+
+// The calendar has just the schedule's days and the printed ones, with just the sure ones marked.
+pub spec fn is_calendar_of(schedule: Schedule, printed: [Day], calendar: Calendar) -> Bool {
+  (every issue in calendar.issues { is_issue_of(schedule, printed, issue) }) and every day: Day {
+    if is_publishing_day(schedule, day) or printed.has(day) {
+      any issue in calendar.issues { issue.day == day }
     }
+  }
 }
 
 fn Schedule.may_publish(self, day: Day) -> Bool {
@@ -119,24 +126,27 @@ fn Schedule.is_sure_of(self, day: Day) -> Bool {
   @complete.any(span => span.has(day)) and not @doubtful.any(dates => dates.has(day))
 }
 
-pub fn Schedule.calendar(self) -> Calendar {
-  claim is_calendar_of(self, result)
+// `printed` has the days that were seen at the top of a page, in any order.
+pub fn Schedule.calendar(self, printed: [Day] = []) -> Calendar {
+  claim is_calendar_of(self, printed, result)
 
   var calendar = Calendar.new()
-  first = @periods.map(period => period.span.first).min() else return calendar
-  last = @periods.map(period => period.span.last).max() else return calendar
+  first = (@periods.map(period => period.span.first) + printed).min() else return calendar
+  last = (@periods.map(period => period.span.last) + printed).max() else return calendar
+  seen = Set.of(printed)
   for day in first..last + 1 {
-    invariant every issue in calendar.issues {
-      is_publishing_day(self, issue.day) and issue.is_sure == is_sure_day(self, issue.day)
-    }
-
+    invariant every issue in calendar.issues { is_issue_of(self, printed, issue) }
     invariant every earlier: Day {
-      if earlier < day and is_publishing_day(self, earlier) {
+      if earlier < day and (is_publishing_day(self, earlier) or printed.has(earlier)) {
         any issue in calendar.issues { issue.day == earlier }
       }
     }
 
-    if @may_publish(day) { calendar.add(Issue { day, is_sure: @is_sure_of(day) }) }
+    if @may_publish(day) {
+      calendar.add(Issue { day, is_sure: @is_sure_of(day) })
+    } else if seen.has(day) {
+      calendar.add(Issue { day, is_sure: false })
+    }
   }
 
   calendar

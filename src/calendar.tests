@@ -1,8 +1,8 @@
 import ./helpers { period, span }
 
 // Lists the days of the month, with a ! after each that surely had a puzzle.
-fn listed(schedule: Schedule) -> Text {
-  schedule.calendar().issues
+fn listed(schedule: Schedule, printed: [Text] = []) -> Text {
+  schedule.calendar(printed.map(text => span(text).first)).issues
     .map(issue => "{days.date_of(issue.day).day}{if issue.is_sure { "!" } else { "" }}")
     .join(" ")
 }
@@ -38,4 +38,18 @@ test "an issue is only sure where the calendar is complete and not in doubt" {
 
   sunday = span("1930-03-09").first
   expect calendar.last_until(sunday) == 5 and calendar.first_from(sunday) == 6
+}
+
+test "a printed day that the schedule lacks is added as doubtful, and no other day changes" {
+  schedule = Schedule {
+    periods: [period("mon-sat", "1930-03-03..1930-03-10")],
+    breaks: [:once(span("1930-03-05..1930-03-06"))],
+    complete: [span("1930")],
+    doubtful: [:yearly(3, 7)],
+  }
+
+  expect listed(schedule) == "3! 4! 7 8! 10!"
+  expect listed(schedule, ["1930-03-04", "1930-03-07"]) == "3! 4! 7 8! 10!"
+  expect listed(schedule, ["1930-03-09", "1930-03-05", "1930-03-09"]) == "3! 4! 5 7 8! 9 10!"
+  expect listed(schedule, ["1930-03-20", "1930-02-26"]) == "26 3! 4! 7 8! 10! 20"
 }

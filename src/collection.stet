@@ -96,7 +96,7 @@ spec fn conflicts_hold_scans(
 ) -> Bool {
   opaque
   any calendar: Calendar {
-    is_calendar_of(details.schedule, calendar) and every a: Clue {
+    is_calendar_of(details.schedule, [], calendar) and every a: Clue {
       every b: Clue {
         if is_said(all_notes, run, a)
             and is_said(all_notes, run, b)

@@ -67,7 +67,7 @@ pub spec fn are_grounds_of(
   grounds: Grounds,
 ) -> Bool {
   opaque
-  is_calendar_of(schedule, grounds.calendar)
+  is_calendar_of(schedule, [], grounds.calendar)
     and (every clue: Clue { grounds.clues.has(clue) == is_said(all_notes, run, clue) })
     and runs.are_conflicts_of(grounds.calendar, grounds.clues, grounds.conflicts)
     and runs.are_undisputed(grounds.clues, grounds.conflicts, grounds.trusted)
