@@ -1,5 +1,5 @@
 // Says what the collector should do next about each run.
-import ./calendar { Calendar, Schedule, is_calendar_of }
+import ./calendar { Calendar, Schedule }
 import ./dating
 import ./evidence { Clue, Number }
 import ./histories { can_all_be_true }
@@ -18,7 +18,7 @@ spec fn is_advice_on(schedule: Schedule, all_notes: [Note], run: Int, advice: Ad
   scans = with_files.filter_map(note => note.printed_with)
   any calendar: Calendar {
     any clues: List<Clue> {
-      is_calendar_of(schedule, [], calendar)
+      dating.is_run_calendar(schedule, all_notes, run, calendar)
         and (every clue: Clue { clues.has(clue) == dating.is_said(all_notes, run, clue) })
         and can_all_be_true(calendar, clues) == (advice is :look_up(_))
         and match advice {
@@ -41,7 +41,7 @@ fn counted_scans(all_notes: [Note], run: Size) -> List<Number> {
 fn on_run(schedule: Schedule, all_notes: [Note], run: Size) -> Advice {
   claim is_advice_on(schedule, all_notes, run, result)
 
-  calendar = schedule.calendar()
+  calendar = dating.calendar_of_run(schedule, all_notes, run)
   clues = dating.clues_in_run(all_notes, run)
   chosen = lookups.choose(calendar, clues, counted_scans(all_notes, run))
     else return :settle_conflict(miscounts.find(calendar, clues))

@@ -2,7 +2,7 @@
 part proofs/collection
 
 import io
-import ./calendar { Calendar, is_calendar_of }
+import ./calendar { Calendar }
 import ./conflicts
 import ./dating { Grounds, RunConflict, Verdict, are_dates_of, are_grounds_of, is_said }
 import ./evidence { Clue, contradict }
@@ -96,7 +96,7 @@ spec fn conflicts_hold_scans(
 ) -> Bool {
   opaque
   any calendar: Calendar {
-    is_calendar_of(details.schedule, [], calendar) and every a: Clue {
+    dating.is_run_calendar(details.schedule, all_notes, run, calendar) and every a: Clue {
       every b: Clue {
         if is_said(all_notes, run, a)
             and is_said(all_notes, run, b)

@@ -43,7 +43,7 @@ pub spec fn says(note: Note, clue: Clue) -> Bool {
   match clue.fact {
     :appeared => is_own or is_solved
     :dated(span) =>
-      (is_own and note.date == span) or (is_solved and note.solution_day == :dated(span))
+      (is_own and note.date?.span() == span) or (is_solved and note.solution_day == :dated(span))
     :on_weekday(weekdays) => (is_own and note.weekday == weekdays)
       or (is_solved and note.solution_day == :on_weekday(weekdays))
     :day_after_previous => is_own and note.solution is not none and note.solution_day == :yesterday
@@ -52,6 +52,17 @@ pub spec fn says(note: Note, clue: Clue) -> Bool {
 
 pub spec fn is_said(all_notes: [Note], run: Int, clue: Clue) -> Bool {
   any note in all_notes { note.run == run and says(note, clue) }
+}
+
+// The calendar comes from the run's schedule, and the printed days of just its own notes.
+pub spec fn is_run_calendar(
+  schedule: Schedule,
+  all_notes: [Note],
+  run: Int,
+  calendar: Calendar,
+) -> Bool {
+  printed = all_notes.filter(note => note.run == run).filter_map(note => note.printed_day())
+  is_calendar_of(schedule, printed, calendar)
 }
 
 // What one run's dates are worked out from.
@@ -67,7 +78,7 @@ pub spec fn are_grounds_of(
   grounds: Grounds,
 ) -> Bool {
   opaque
-  is_calendar_of(schedule, [], grounds.calendar)
+  is_run_calendar(schedule, all_notes, run, grounds.calendar)
     and (every clue: Clue { grounds.clues.has(clue) == is_said(all_notes, run, clue) })
     and runs.are_conflicts_of(grounds.calendar, grounds.clues, grounds.conflicts)
     and runs.are_undisputed(grounds.clues, grounds.conflicts, grounds.trusted)
@@ -90,7 +101,7 @@ pub spec fn are_dates_of(grounds: Grounds, note: Note, dates: Span?) -> Bool {
 }
 
 spec fn suits(note: Note, day: Day) -> Bool {
-  note.date is some(span)
+  note.date?.span() is some(span)
     and span.first <= day <= span.last
     and if note.weekday is some(weekdays) { days.falls_on(day, weekdays) }
 }
@@ -109,7 +120,7 @@ spec fn are_own_dates(calendar: Calendar, note: Note, dates: Span?) -> Bool {
 fn own_clues(note: Note, number: Number) -> List<Clue> {
   line = note.line
   var clues: List<Clue> = [Clue { number, fact: :appeared, line }]
-  if note.date is some(span) { clues.push(Clue { number, fact: :dated(span), line }) }
+  if note.date is some(date) { clues.push(Clue { number, fact: :dated(date.span()), line }) }
   if note.weekday is some(weekdays) {
     clues.push(Clue { number, fact: :on_weekday(weekdays), line })
   }
@@ -133,6 +144,13 @@ fn clues_of(note: Note) -> List<Clue> {
   })
 
   clues
+}
+
+pub fn calendar_of_run(schedule: Schedule, all_notes: [Note], run: Size) -> Calendar {
+  claim is_run_calendar(schedule, all_notes, run, result)
+
+  printed = all_notes.filter(note => note.run == run).filter_map(note => note.printed_day())
+  schedule.calendar(printed)
 }
 
 pub fn clues_in_run(all_notes: [Note], run: Size) -> List<Clue> {
@@ -186,7 +204,7 @@ fn date_notes(
   claim every found in result { found.run == run }
   claim is_run_dated(schedule, all_notes, run, result, verdicts)
 
-  calendar = schedule.calendar()
+  calendar = calendar_of_run(schedule, all_notes, run)
   clues = clues_in_run(all_notes, run)
   dated = runs.date_run(calendar, clues)
   spec grounds = Grounds { calendar, clues, conflicts: dated.conflicts, trusted: dated.trusted }

@@ -63,3 +63,24 @@ test "a clipping with no number goes by its own date" {
   expect verdicts("a,Echo,,,1930-03,sat b,Echo,,,1930-03-09 c,Echo,,,,sat d,Courier,,5")
     == "1-29 off_calendar no_evidence no_run"
 }
+
+test "a printed Sunday is open to its own run's notes, and needs a run" {
+  rows = "a,Courier,old,,1930-03-09! b,Courier,old,,1930-03-09 c,Echo,,,1930-03-09"
+  expect verdicts(rows) == "9-9 9-9 off_calendar"
+  expect verdicts("a,Courier,,,1930-03-09! b,,,,1930-03-09! c,Courier,old,,1930-03-09")
+    == "no_run no_run off_calendar"
+}
+
+test "a printed date doesn't lift its scan out of a conflict" {
+  expect verdicts("a,Echo,,10,1930-03-09! b,Echo,,11,1930-03-02!") == "disputed disputed"
+  expect verdicts(",Echo,,10,1930-03-06 a,Echo,,13,1930-03-09! ,Echo,,20,1930-03-04")
+    == "disputed disputed disputed"
+
+  // The mark adds no day for the puzzle before.
+  expect verdicts("a,Echo,,10,1930-02-20!,,previous") == "disputed"
+}
+
+test "a printed date doesn't overrule its row's weekday" {
+  expect verdicts("a,Echo,,10,1930-03-09!,sun b,Echo,,,1930-03-09!,sun") == "9-9 9-9"
+  expect verdicts("a,Echo,,10,1930-03-09!,mon b,Echo,,,1930-03-09!,mon") == "disputed off_calendar"
+}

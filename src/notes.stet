@@ -1,11 +1,22 @@
 // Reads notes.csv, which has a row for each scan, and for each dated example that has no scan.
 import csv
-import ./days { Span, Weekdays }
+import time
+import ./days { Day, Span, Weekdays }
 import ./evidence { Number }
 import ./mistakes { BadFile, BadLine, Mistake }
 import ./papers { Run, is_same_name }
 
 pub const file_name = "notes.csv"
+
+// What a row's `date` says. A day that's printed on the page is marked with a `!`.
+pub type OwnDate = printed(Day) | during(Span)
+
+pub fn OwnDate.span(self) -> Span {
+  match self {
+    :printed(day) => Span { first: day, last: day }
+    :during(span) => span
+  }
+}
 
 // What a clipping says about when the puzzle that it solves appeared.
 pub type SolutionDay = yesterday | on_weekday(Weekdays) | dated(Span)
@@ -26,9 +37,13 @@ pub data Note {
   solution: Number? = none,  // The puzzle whose solution is on the clipping.
   printed_with: Number? = none,  // The puzzle of that day's paper, even if it wasn't clipped.
   unplaced_by: OddLag? = none,  // Why a lone solution has no `printed_with`.
-  date: Span? = none,
+  date: OwnDate? = none,
   weekday: Weekdays? = none,
   solution_day: SolutionDay? = none,
+}
+
+pub fn Note.printed_day(self) -> Day? {
+  if @date is some(:printed(day)) { day } else { none }
 }
 
 type Column = file | paper | run | number | date | weekday | solution | solution_day | comment
@@ -298,10 +313,7 @@ fn read_note(row: Row, runs: [Run], line: Int) -> Note {
   var note = Note { line, run: find_run(row, runs) }
   if row.get(:file) is some(text) { note.file = read_file_name(text) }
   if row.get(:number) is some(text) { note.number = read_number(text) }
-  if row.get(:date) is some(text) {
-    note.date = days.parse_span(text) else fail bad_cell(text, days.span_forms)
-  }
-
+  if row.get(:date) is some(text) { note.date = read_date(text) }
   if row.get(:weekday) is some(text) {
     note.weekday = days.parse_weekdays(text) else fail bad_cell(text, "a weekday")
   }
@@ -391,6 +403,14 @@ fn read_number(text: Str) -> Number {
   }
 
   fail bad_cell(text, "a puzzle's number")
+}
+
+fn read_date(text: Str) -> OwnDate {
+  marked = text.strip_suffix("!")
+    else return :during(days.parse_span(text) else fail bad_cell(text, days.span_forms))
+  date = time.Date.parse(marked)
+    else fail bad_cell(text, "one full date straight before the mark, as in 1930-12-25!")
+  :printed(date.day_number())
 }
 
 fn read_solution(text: Str) -> SolutionCell {

@@ -28,7 +28,7 @@ test "every column is read" {
       number: 1204,
       solution: 1203,
       printed_with: 1204,
-      date: span("1930-03"),
+      date: :during(span("1930-03")),
       weekday: weekdays("mon"),
       solution_day: :on_weekday(weekdays("sat")),
     },
@@ -86,6 +86,44 @@ test "each lone solution with no file gets one mistake, in the order of the line
     "2: solution-lag can't place it, since notes.csv line 4 has solution 10 with No 12",
     "3: line 4 has this solution with No. 12, against solution-lag, so this row needs a number",
   ]
+}
+
+test "a mark says that a date is printed" {
+  day = span("1930-12-25")
+  notes = notes_in(header + "a,Echo,,,1930-12-25!\n,Echo,,303, 1930-12-25! \nb,Echo,,,1930-12-25")
+  expect notes.filter_map(note => note.date)
+    == [:printed(day.first), :printed(day.first), :during(day)]
+}
+
+test "the mark only goes straight after a single full date" {
+  cell = each(
+    "1930-03!",
+    "1930!",
+    "1930..1930-03-04!",
+    "1930-03-04..1930-03-04!",
+    "!",
+    "1930-03-04 !",
+    "1930-03-04!!",
+    "1930-02-30!",
+  )
+  expect mistakes_in(header + "a,Echo,,10,{cell}") == [
+    "2: expected one full date straight before the mark, as in 1930-12-25!, but found \"{cell}\"",
+  ]
+}
+
+test "the mark is a mistake inside a date, and in solution_day" {
+  cell = each("!1930-03-04", "1930-03-04!..1930-03-05")
+  expect mistakes_in(header + "a,Echo,,10,{cell}\nb,Echo,,11,,,previous,1930-03-03!") == [
+    "2: expected {days.span_forms}, but found \"{cell}\"",
+    `3: expected yesterday, a weekday or a date, but found "1930-03-03!"`,
+  ]
+}
+
+test "a row with no file needs a place in the count, even if its date is printed" {
+  expect mistakes_in(header + ",Echo,,,1930-03-09!")
+    == ["2: a row with no file needs a paper, a number, and a run if there's a choice"]
+  expect mistakes_in(header + ",Echo,,,1930-03-09!,,20\na,Echo,,12,,,10")
+    == ["2: solution-lag can't place it, since notes.csv line 3 has solution 10 with No 12"]
 }
 
 test "a run isn't guessed" {

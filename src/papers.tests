@@ -74,6 +74,13 @@ test "every mistake is reported with its line" {
   ]
 }
 
+test "no date here takes the mark of a printed one" {
+  keyword = each("days mon-sat", "break", "complete", "doubtful")
+  date = each("1930-12-25!", "1930..1930-12-25!", "1930-12-25!..1931")
+  expect mistakes_in("paper Echo\n{keyword} {date}\nbreak every 12-25!")
+    == ["2: expected {days.span_forms}", "3: expected a month and a day, as in `every 12-25`"]
+}
+
 test "a run needs publishing days" {
   expect mistakes_in("paper Echo\nrun a\ndays sat 1931\nrun b")
     == ["4: Echo (b) has no `days` line"]
