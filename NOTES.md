@@ -55,7 +55,8 @@
   others, and is still linked. Its reason names the first row that's against the lag. With no file,
   the row is a mistake, even with a printed date.
 - A clipping with no number and no solution goes by its own date and weekday. So does a lone
-  solution that isn't placed, if its date is printed.
+  solution that isn't placed, if its date is printed. But if that row has a `solution_day`, which
+  isn't counted, the scan stays put and is reported (rule 8).
 - A printed day that a run's calendar lacks is a doubtful day for all of that run's notes, even if
   its own row is disputed or isn't placed.
 - A printed date doesn't overrule its own row's `weekday`. If they disagree, the scan stays put.

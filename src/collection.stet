@@ -52,7 +52,7 @@ pub type Collection {
 
   // Rule 7: a lag that the notes speak against dates no lone solution, and nothing by way of one.
   claim every scan in @plan.scans {
-    if needs_a_doubtful_lag(@runs, @notes, scan.note) {
+    if needs_a_doubtful_lag(@runs, @notes, scan.note) and not dating.can_do_without_lag(scan.note) {
       scan.dates is none and scan.action is not :move(_, _)
     }
   }

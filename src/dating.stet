@@ -89,10 +89,16 @@ pub spec fn conflicts_in(reported: [RunConflict], run: Int) -> [Conflict] {
   reported.filter(found => found.run == run).map(found => found.conflict)
 }
 
-// A note that's unplaced or in dispute has no dates. Any other has the range of its day's puzzle.
+// Its printed date needs no lag, and it has no `solution_day` to be lost without one.
+pub spec fn can_do_without_lag(note: Note) -> Bool {
+  note.date is some(:printed(_)) and note.solution_day is none
+}
+
+// A note that's in dispute, or can't be dated until it's placed, has no dates. Any other has the
+// range of its day's puzzle, or else goes by its own date.
 pub spec fn are_dates_of(grounds: Grounds, note: Note, dates: Span?) -> Bool {
   opaque
-  if note.unplaced_by is not none { return dates is none }
+  if note.unplaced_by is not none and not can_do_without_lag(note) { return dates is none }
 
   number = note.printed_with else return are_own_dates(grounds.calendar, note, dates)
   if is_disputed(grounds.conflicts, note.line, number) { return dates is none }
@@ -182,7 +188,10 @@ fn date_alone(calendar: Calendar, note: Note) -> Verdict {
 type Spans = Map<(Int, Int), Span>
 
 fn verdict_on(calendar: Calendar, spans: Spans, note: Note) -> Verdict {
-  if note.unplaced_by is some(odd) { return :undated(:unplaced(odd)) }
+  // A printed date needs no lag. But a `solution_day` isn't counted while its note is unplaced, and
+  // would be dropped without a word if the scan were filed.
+  needs_place = note.printed_day() is none or note.solution_day is not none
+  if needs_place and note.unplaced_by is some(odd) { return :undated(:unplaced(odd)) }
 
   number = note.printed_with else return date_alone(calendar, note)
   if spans.get((note.line, number)) is some(span) { :dated(span) } else { :undated(:disputed) }

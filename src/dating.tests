@@ -84,3 +84,14 @@ test "a printed date doesn't overrule its row's weekday" {
   expect verdicts("a,Echo,,10,1930-03-09!,sun b,Echo,,,1930-03-09!,sun") == "9-9 9-9"
   expect verdicts("a,Echo,,10,1930-03-09!,mon b,Echo,,,1930-03-09!,mon") == "disputed off_calendar"
 }
+
+test "an unplaced solution goes by its printed date, and only adds that day for the others" {
+  odd = examples + "a,Echo,,12,,,10 "
+  expect verdicts(odd + "b,Echo,,,1930-03-31!,,11") == "6-6 13-13 8-10 31-31"
+  expect verdicts(odd + "b,Echo,,,1930-03-09!,,11 c,Echo,,13") == "6-6 13-13 8-10 9-9 9-11"
+}
+
+test "an unplaced solution's printed date doesn't hide that its solution_day isn't counted" {
+  expect verdicts(examples + "a,Echo,,12,,,10 b,Echo,,,1930-03-31!,,11,{each("sat", "1930-03-08")}")
+    .starts_with("6-6 13-13 8-10 unplaced")
+}

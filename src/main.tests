@@ -995,3 +995,11 @@ test "a misplaced mark stops everything" with scenarios {
     expect read_file("c/a.jpg") == "a.jpg"
   })
 }
+
+test "a lone solution is filed by its printed date, even if the lag is wrong" with scenarios {
+  rows = ",Echo,12,1930-03-05,,10\na.jpg,Echo,,1930-03-16!,,20"
+  with_collection(rows, ["a.jpg"], () => {
+    expect run_command("rename c").exit_code == 0
+    expect read_file("c/Echo/1930/1930-03-16 solution 20 [a].jpg") == "a.jpg"
+  })
+}
