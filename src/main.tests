@@ -1003,3 +1003,56 @@ test "a lone solution is filed by its printed date, even if the lag is wrong" wi
     expect read_file("c/Echo/1930/1930-03-16 solution 20 [a].jpg") == "a.jpg"
   })
 }
+
+type NearbyDay = Int where 4 <= it <= 15
+type Sighting = undated | penciled(NearbyDay) | printed(NearbyDay)
+data Clipping { is_globe: Bool, number: Serial?, sighting: Sighting, says_yesterday: Bool }
+
+// A calendar with no puzzle on the 9th, a Sunday, or the 11th, as the collector would mend it by
+// hand to allow for these days of March.
+fn mended_by_hand(paper: Str, is_complete: Bool, seen: [NearbyDay]) -> Text {
+  var text = "paper {paper}\ndays mon-sat 1930-03-06..1930-03-13\n"
+  if is_complete { text.add("complete 1930\n") }
+  if not seen.has(11) { text.add("break every 03-11\n") }
+  for day in seen {
+    if day is 6..=8 | 10 | 12..=13 { continue }
+    date = "1930-03-{day.zero_pad(2)}"
+    text.add("days mon-sun {date}\ndoubtful {date}\n")
+  }
+
+  text
+}
+
+test "in every command, a mark does what mending its own calendar by hand would" (
+  clippings: [Clipping; 4],
+  is_complete: Bool,
+) with scenarios {
+  var rows = copy header, in_echo = List<NearbyDay>(), in_globe = List<NearbyDay>()
+  for at, clipping in clippings {
+    paper = if clipping.is_globe { "Globe" } else { "Echo" }
+    number = clipping.number.map(serial => "{serial}") else ""
+    date: Text = match clipping.sighting {
+      :undated => ""
+      :penciled(day) => "1930-03-{day.zero_pad(2)}"
+      :printed(day) => "1930-03-{day.zero_pad(2)}!"
+    }
+
+    hint = if clipping.says_yesterday and clipping.number is not none { "yesterday" } else { "" }
+    rows.add("{at}.jpg,{paper},{number},{date},,,{hint}\n")
+    edit seen = if clipping.is_globe { in_globe } else { in_echo }
+    if clipping.sighting is :printed(day) { seen.push(day) }
+  }
+
+  unmended = mended_by_hand("Echo", is_complete, []) + mended_by_hand("Globe", is_complete, [])
+  mended =
+    mended_by_hand("Echo", is_complete, in_echo) + mended_by_hand("Globe", is_complete, in_globe)
+  commands = ["preview c", "index c", "lookups c"]
+  with_files(unmended, rows, ["0.jpg", "1.jpg", "2.jpg", "3.jpg"], () => {
+    with_marks = commands.map(command => run_command(command))
+    expect with_marks.all(outcome => outcome.exit_code <= 1)
+
+    write_file("c/papers.txt", mended)
+    write_file("c/notes.csv", rows.replace("!", ""))
+    expect commands.map(command => run_command(command)) == with_marks
+  })
+}

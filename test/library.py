@@ -78,3 +78,9 @@ assert re.findall(r"to No (\d+) .* over", run("lookups")) == [str(n) for n in so
 # Here each skip makes a conflict among hints, which the preview is slow to name.
 write(COMPLETE, [scan(n, False, True) for n in range(PUZZLES)])
 assert run("lookups").startswith("Echo: settle its conflict first\n\n")
+
+# Printed dates supply all the days that a calendar of one year's Sundays lacks.
+write("paper Echo\ndays sun 1930\n", [f"{n}.jpg,Echo,{n},{truth[n]}!\n" for n in range(PUZZLES)])
+assert run("lookups") == "Lookups: 0. Open scans: 0. Runs with a conflict: 0.\n"
+ranges = [(row["earliest"], row["latest"]) for row in csv.DictReader(run("index").splitlines())]
+assert ranges == [(str(day), str(day)) for day in truth]
