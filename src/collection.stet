@@ -5,11 +5,13 @@ import io
 import ./calendar { Calendar }
 import ./conflicts
 import ./dating { Grounds, RunConflict, Verdict, are_dates_of, are_grounds_of, is_said }
+import ./days
 import ./evidence { Clue, contradict }
 import ./histories
 import ./notes { Note, needs_a_doubtful_lag }
 import ./papers { Run }
 import ./plan { Listing, Plan, Scan }
+import ./runs { is_disputed }
 
 // Whatever is previewed, indexed or renamed comes from one of these, so the rules are claimed here.
 pub type Collection {
@@ -63,6 +65,9 @@ pub type Collection {
   }
   claim notes.are_rightly_unplaced(@runs, @notes)
 
+  // Rule 12: a scan with a printed date never gets another day, or a range.
+  claim every scan in @plan.scans { keeps_printed_day(@runs, @conflicts, scan) }
+
 spec fn have_their_ranges(
   details: Run,
   run: Int,
@@ -75,6 +80,26 @@ spec fn have_their_ranges(
     are_grounds_of(details.schedule, all_notes, run, reported, grounds) and every scan in scans {
       scan.note.run != run or are_dates_of(grounds, scan.note, scan.dates)
     }
+  }
+}
+
+// Whatever the schedule says, the scan has just its printed day. It only goes without if it has no
+// run, has a `solution_day` that isn't counted, is in dispute or gives another weekday.
+spec fn keeps_printed_day(all_runs: [Run], reported: [RunConflict], scan: Scan) -> Bool {
+  opaque
+  note = scan.note
+  some(:printed(day)) = note.date else return true
+  if scan.dates is some(span) { return span.first == day and span.last == day }
+
+  run = note.run else return true
+  if run >= all_runs.size or (note.unplaced_by is not none and note.solution_day is not none) {
+    return true
+  }
+
+  if note.printed_with is some(number) {
+    is_disputed(dating.conflicts_in(reported, run), note.line, number)
+  } else {
+    note.weekday is some(weekdays) and not days.falls_on(day, weekdays)
   }
 }
 

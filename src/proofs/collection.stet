@@ -48,6 +48,47 @@ proof fn rules_reach_scans(
   } by {
     disputes_hold_scans(details, run, all_notes, reported, scans)
   }
+
+  claim every scan in scans { keeps_printed_day(all_runs, reported, scan) } by {
+    if scan.note.run is some(run) and run < all_runs.size {
+      prove every grounds: Grounds {
+        if are_grounds_of(all_runs[run].schedule, all_notes, run, reported, grounds)
+            and are_dates_of(grounds, scan.note, scan.dates) {
+          keeps_printed_day(all_runs, reported, scan)
+        }
+      } by {
+        printed_day_is_kept(all_runs, run, all_notes, reported, grounds, scan)
+      }
+    }
+  }
+}
+
+proof fn printed_day_is_kept(
+  all_runs: [Run],
+  run: Int,
+  all_notes: [Note],
+  reported: [RunConflict],
+  grounds: Grounds,
+  scan: Scan,
+) {
+  require all_notes.has(scan.note), scan.note.run == run, 0 <= run < all_runs.size
+  require are_grounds_of(all_runs[run].schedule, all_notes, run, reported, grounds)
+  require are_dates_of(grounds, scan.note, scan.dates)
+  claim keeps_printed_day(all_runs, reported, scan)
+
+  if scan.note.date is some(:printed(day)) {
+    prove any issue in grounds.calendar.issues { issue.day == day }
+    if scan.note.printed_with is some(number) {
+      clue = Clue {
+        number,
+        fact: :dated(days.Span { first: day, last: day }),
+        line: scan.note.line,
+      }
+
+      prove dating.says(scan.note, clue)
+      prove grounds.clues.has(clue)
+    }
+  }
 }
 
 proof fn ranges_rise(
