@@ -76,18 +76,9 @@ proof fn printed_day_is_kept(
   require are_dates_of(grounds, scan.note, scan.dates)
   claim keeps_printed_day(all_runs, reported, scan)
 
-  if scan.note.date is some(:printed(day)) {
-    prove any issue in grounds.calendar.issues { issue.day == day }
-    if scan.note.printed_with is some(number) {
-      clue = Clue {
-        number,
-        fact: :dated(days.Span { first: day, last: day }),
-        line: scan.note.line,
-      }
-
-      prove dating.says(scan.note, clue)
-      prove grounds.clues.has(clue)
-    }
+  if scan.note.date is some(:printed(day)) and scan.note.printed_with is some(number) {
+    span = days.Span { first: day, last: day }
+    prove grounds.clues.has(Clue { number, fact: :dated(span), line: scan.note.line })
   }
 }
 
