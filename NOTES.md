@@ -4,6 +4,9 @@
 - Should a scan with a printed date be filed even when it's caught in a conflict? For now it stays
   put like any other, since filing it could break rules 1 to 3. That's so even if papers.txt is to
   blame, as when it leaves no day for the puzzle before or after the printed one.
+- Is rule 11 only about answers on days that the calendar has? It's read that way, since a printed
+  day that's new changes the calendar. Another lookup may then have more days, and rule 9 forbids
+  leaving them out.
 
 ## Rules that must always hold
 1. A clipping gets an exact date only when the evidence leaves exactly one, and a range never leaves

@@ -1056,3 +1056,22 @@ test "in every command, a mark does what mending its own calendar by hand would"
     expect commands.map(command => run_command(command)) == with_marks
   })
 }
+
+// With a puzzle on the Sunday, No 14's Monday may be the 10th as well as the 17th.
+test "a marked answer only changes another lookup if it adds a day to the calendar" with scenarios {
+  rows = ",Echo,10,1930-03-06\na,Echo,13\n,Echo,14,,mon\nb,Echo,15\n,Echo,16,1930-03-20"
+  (answer, listed) = each(
+    ("1930-03-10!", "1930-03-18 Tuesday settles 1\n  1930-03-19 Wednesday settles 1"),
+    ("1930-03-09!", "some day from 1930-03-11 to 1930-03-19"),
+  )
+  stdout = """
+    Echo: look up No 15 (1 open, No 15 to No 15)
+      {listed}
+
+    Lookups: 1. Open scans: 1. Runs with a conflict: 0.
+
+    """
+  with_collection("{rows}\n,Echo,13,{answer}", ["a", "b"], () => {
+    expect run_command("lookups c") == CommandResult { stdout }
+  })
+}
