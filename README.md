@@ -58,7 +58,7 @@ are passed over, and have to be empty.
 | `file` | The scan's path in the folder, or nothing for a dated example that you have no scan of |
 | `paper`, `run` | Names from papers.txt. `run` is only needed if the paper has several |
 | `number` | The puzzle's number |
-| `date` | What you know of its date. This makes the row a dated example |
+| `date` | What you know of its date. This makes the row a dated example. Add `!` if it's printed |
 | `weekday` | The weekday on which it appeared |
 | `solution` | The number of the puzzle whose solution is on the clipping, or `previous` |
 | `solution_day` | When the clipping says that puzzle appeared: `yesterday`, a weekday or a date |
@@ -71,11 +71,33 @@ their evidence is lost without a word.
 A clipping with a solution and no number is dated by `solution-lag`, which is 1 if you leave it out.
 The lag is trusted until a row shows otherwise, so a wrong one can give wrong dates. Once any row of
 the run has a number and a solution that aren't that far apart, such a clipping stays put, unless it
-says `yesterday`. To file it, mend the lag or give it the number of its day's puzzle. `previous`
-always goes by the lag, so write the solution's number where the paper did otherwise.
+says `yesterday`, or has a printed date and no `solution_day`. To file it, mend the lag or give it
+the number of its day's puzzle. `previous` always goes by the lag, so write the solution's number
+where the paper did otherwise.
 
 If a run's first puzzles carry the last solutions of the run before, leave their `solution` and
 `solution_day` blank, since links never cross runs.
+
+## A date that's printed on the page
+If you can see the date at the top of the page, put `!` straight after it in the `date` column:
+
+    file,paper,number,date
+    scan08.txt,Daily Courier,303,1930-12-25!
+
+The scan is filed under that day, even if papers.txt rules it out by a break, by its weekday or by
+the ends of the `days` lines. It needs its paper, and its run if there's a choice, but no number. A
+row with no file can have the mark too, for what you see on microfilm, and still needs its number.
+
+If the run's calendar lacks the day, every command counts it as one on which that run may have had a
+puzzle, like a `doubtful` one. A day that the calendar has stays as it is, and so do all other days
+and runs.
+
+The mark only goes after a single full date. It's a mistake after a month, a year or a range, by
+itself, in `solution_day` or on a date in papers.txt.
+
+The mark doesn't settle a conflict. The scan stays put if it's caught in one, or if its own
+`weekday` disagrees. That includes a calendar with no room for the puzzles around it. For example, a
+date before the first `days` line leaves no day for a `previous` puzzle, until you widen that line.
 
 ## A visit to the library
 A scan is *open* if it has a place in the count and a range of several days. For each stretch of
@@ -99,7 +121,8 @@ the microfilm has it on the Friday. Note that in a row with no file, and run it 
 
     Lookups: 1. Open scans: 1. Runs with a conflict: 0.
 
-Answering one lookup never changes another, so you can do them all in one visit. If a puzzle has
+Answering one lookup never changes another, so you can do them all in one visit. But marking a day
+that the calendar lacks changes the calendar, so run `lookups` again after that. If a puzzle has
 more than six possible days, there's only a line such as `some day from 1930-03-12 to 1930-03-19`.
 Both of its ends are possible, but some days between them may not be.
 
@@ -120,7 +143,11 @@ the calls that rename, and say nothing of a run that panics. src/collection.stet
 claims, and src/histories.stet says what it means for the evidence to allow a date.
 
 Proved, of the dates:
-- A run's calendar has just the days that its schedule allows, with just the sure ones marked.
+- A run's calendar has just the days that its schedule allows and the printed dates of its own
+  notes. Just the schedule's sure days are marked as sure.
+- A scan with a printed date never gets another day, or a range. It gets its day unless it has no
+  run, is caught in a conflict, gives another weekday, or is an unplaced solution with a
+  `solution_day`.
 - A scan's range has every date that its run's notes allow it, and they allow both of its ends. So a
   date is exact just when only one is left. If there's a conflict, that's of the undisputed notes.
   A scan with no number and no solution gets the range of the publishing days that suit its own date
@@ -135,8 +162,9 @@ Proved, of the dates:
 - A clipping with only a solution is never counted with a different puzzle from the one that another
   note of its run shows that solution with.
 - Such a clipping is left unplaced just if a note of its run has a number and a solution that aren't
-  `solution-lag` apart, and it doesn't say "yesterday". It then gets no dates, isn't moved and is no
-  evidence for any other. An unplaced row with no file is never accepted.
+  `solution-lag` apart, and it doesn't say "yesterday". It then gets no dates and isn't moved,
+  unless it has a printed date and no `solution_day`. Apart from adding a printed day to the
+  calendar, it's no evidence for any other. An unplaced row with no file is never accepted.
 - A solution's number that's worked out from its row's number is never 0.
 - Dating never loops forever. How long it takes isn't proved. 30,000 notes usually take a second or
   two, but each conflict among hints can add 5 to 65 ms in a calendar of a century.
@@ -162,7 +190,7 @@ Proved, of the lookups (src/advice.stet has the main claim):
 - Noting a listed day causes no conflict, and makes exactly as many of the run's scans exact as it
   says.
 - A lookup's days and counts stay right, and its scans stay open, whatever is noted of the other
-  lookups' puzzles, so long as that causes no conflict.
+  lookups' puzzles, so long as that causes no conflict and adds no day to the calendar.
 - The two examples on a conflict's line are in the notes and can't both be right, and the reason and
   its count are true.
 
@@ -171,7 +199,7 @@ Only tested:
   lists every pair of neighbors that it should, and no other pair. That `lookups` takes a second or
   two on 30,000 notes, however many conflicts they have.
 - Reading the two files, which includes finding a note's run, counting by `solution-lag`, and
-  noticing ditto marks and columns with no name. Listing the folder.
+  noticing `!` marks, ditto marks and columns with no name. Listing the folder.
 - How a name spells its dates and numbers, which files a later run takes for filed scans, and which
   names count as the same but for their case.
 - That an example on a day without a puzzle is named by itself, and which reason is given for a scan
