@@ -12,6 +12,8 @@ pub const file_name = "notes.csv"
 pub type OwnDate = printed(Day) | during(Span)
 
 pub fn OwnDate.span(self) -> Span {
+  claim self == :during(result) or (self == :printed(result.first) and result.last == result.first)
+
   match self {
     :printed(day) => Span { first: day, last: day }
     :during(span) => span
@@ -43,6 +45,9 @@ pub data Note {
 }
 
 pub fn Note.printed_day(self) -> Day? {
+  // A date with no mark is never taken for a printed one.
+  claim every day: Day { (result == day) == (@date == :printed(day)) }
+
   if @date is some(:printed(day)) { day } else { none }
 }
 
