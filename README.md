@@ -138,19 +138,25 @@ you don't, `doubtful` can mend it, as `doubtful 1930-03-11..1930-03-23` does her
 the heading, `preview` names the clues that conflict.
 
 ## What's proved, and what's tested
-The proofs start from the schedules, the notes and the list of files as they were read. They end at
+The proofs start from papers.txt, the notes and the list of files as they were read. They end at
 the calls that rename, and say nothing of a run that panics. src/collection.stet has the main
 claims, and src/histories.stet says what it means for the evidence to allow a date.
 
+The rules on ranges, order, conflicts and lookups only cover notes that have a place in the count.
+Two kinds have none: a clipping with no number and no solution, and an *unplaced* solution, which is
+one that `solution-lag` can't be trusted to place. Their dates are never checked against other
+notes, so an unplaced solution with a printed date can be filed before its own puzzle. Nor do they
+help to date others, beyond adding a printed day to the calendar.
+
 Proved, of the dates:
-- A run's calendar has just the days that its schedule allows and the printed dates of its own
-  notes. Just the schedule's sure days are marked as sure.
+- A run's calendar has just the days that papers.txt allows and the printed dates of its own notes.
+  A day must have had a puzzle just if papers.txt allows it, and it's `complete` and not `doubtful`.
 - A scan with a printed date never gets another day, or a range. It gets its day unless it has no
   run, is caught in a conflict, gives another weekday, or is an unplaced solution with a
   `solution_day`.
 - A scan's range has every date that its run's notes allow it, and they allow both of its ends. So a
-  date is exact just when only one is left. If there's a conflict, that's of the undisputed notes.
-  A scan with no number and no solution gets the range of the publishing days that suit its own date
+  date is exact just when only one is left. If there's a conflict, only undisputed evidence counts.
+- A scan with no number and no solution gets the range of the publishing days that suit its own date
   and weekday.
 - Within a run, a higher number's range starts later and ends later.
 - Two dated examples that contradict each other are both put in a conflict, and no scan numbered
@@ -163,11 +169,10 @@ Proved, of the dates:
   note of its run shows that solution with.
 - Such a clipping is left unplaced just if a note of its run has a number and a solution that aren't
   `solution-lag` apart, and it doesn't say "yesterday". It then gets no dates and isn't moved,
-  unless it has a printed date and no `solution_day`. Apart from adding a printed day to the
-  calendar, it's no evidence for any other. An unplaced row with no file is never accepted.
+  unless it has a printed date and no `solution_day`. An unplaced row with no file is a mistake.
 - A solution's number that's worked out from its row's number is never 0.
 - Dating never loops forever. How long it takes isn't proved. 30,000 notes usually take a second or
-  two, but each conflict among hints can add 5 to 65 ms in a calendar of a century.
+  two, but conflicts among hints can take minutes, even on 3,000 notes. REVIEWS.md has the cases.
 
 Proved, of the scans:
 - Each note on a file gives one scan. It's only moved if it has dates and is found in just one
@@ -196,8 +201,9 @@ Proved, of the lookups (src/advice.stet has the main claim):
 
 Only tested:
 - Where the stretches are parted, which puzzle of each is chosen, and their order. That a conflict
-  lists every pair of neighbors that it should, and no other pair. That `lookups` takes a second or
-  two on 30,000 notes, however many conflicts they have.
+  lists every pair of neighbors that it should, and no other pair.
+- How long `lookups` takes. It's usually a second or two on 30,000 notes, even with many conflicts,
+  but one wrong weekday can make it a minute in a calendar that runs to 9999.
 - Reading the two files, which includes finding a note's run, counting by `solution-lag`, and
   noticing `!` marks, ditto marks and columns with no name. Listing the folder.
 - How a name spells its dates and numbers, which files a later run takes for filed scans, and which
