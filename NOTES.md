@@ -1,12 +1,7 @@
 # Notes
 
 ## Open questions about the spec
-- Should a scan with a printed date be filed even when it's caught in a conflict? For now it stays
-  put like any other, since filing it could break rules 1 to 3. That's so even if papers.txt is to
-  blame, as when it leaves no day for the puzzle before or after the printed one.
-- Is rule 11 only about answers on days that the calendar has? It's read that way, since a printed
-  day that's new changes the calendar. Another lookup may then have more days, and rule 9 forbids
-  leaving them out.
+None.
 
 ## Rules that must always hold
 1. A clipping gets an exact date only when the evidence leaves exactly one, and a range never leaves
@@ -22,9 +17,12 @@
    README.md gives: a comment that starts with a stray quote.
 9. A lookup never leaves out a day that the evidence allows, and never lists one that it rules out.
 10. Noting a listed day causes no conflict, and makes exactly as many scans exact as it said.
-11. Answering one lookup never changes another.
+11. Answering one lookup with a day that the calendar has never changes another. A printed day
+    that's new changes the calendar, so another lookup may then have more days.
 12. A scan with a printed date is never renamed to another day, or to a range.
 13. Notes with no `!` mark get the answers that they would if there were no such mark.
+14. A scan that's caught in a conflict stays put, even if its date is printed and papers.txt is to
+    blame.
 
 ## Other rules that a user would notice
 - Each puzzle has a day to itself, and a run skips no numbers. A paper that skipped or repeated one

@@ -99,6 +99,21 @@ The mark doesn't settle a conflict. The scan stays put if it's caught in one, or
 `weekday` disagrees. That includes a calendar with no room for the puzzles around it. For example, a
 date before the first `days` line leaves no day for a `previous` puzzle, until you widen that line.
 
+## What to watch for
+- **Scans past a conflict are still counted across it.** If the calendar is to blame, as when a
+  `complete` one misses a break, even their exact dates can be wrong. Settle the conflicts that
+  `preview` names before you rename. If you've renamed already, mend the calendar and do it again.
+- **A printed date outside the `days` lines adds only that day,** which can misdate its neighbors.
+  If a `complete` calendar ends with 1930 and No 320 is `1931-01-20!`, No 319 is filed on the last
+  day of 1930. Check that you typed the right year, and widen the `days` line to reach it.
+- **`doubtful` never opens a day that the calendar lacks.** First take that day out of its `break`,
+  or add a `days` line for it. For a yearly break, write `doubtful every 12-25` in its place, and a
+  `break` for each year that you're sure of.
+- **A `solution_day` with no `solution` always goes by the lag,** even if other rows speak against
+  that. Where the paper may have done otherwise, write the solution's number too.
+- **`yesterday` on a lone solution needs a lag of 1,** and is a mistake with any other. Give that
+  row the number of its day's puzzle, which is one more than the solution's.
+
 ## A visit to the library
 A scan is *open* if it has a place in the count and a range of several days. For each stretch of
 open scans between exact dates, `lookups` names the puzzle in the middle:
