@@ -1075,3 +1075,111 @@ test "a marked answer only changes another lookup if it adds a day to the calend
     expect run_command("lookups c") == CommandResult { stdout }
   })
 }
+
+// The calendar misses Good Friday, so counting from No 1 puts No 6 on the Saturday.
+test "a scan with Saturday's solution isn't filed on that Saturday, beside a conflict"
+    with scenarios {
+  rows = """
+    1.jpg,Echo,,1,1930-04-14,,,
+    4.jpg,Echo,,4,,Thursday,,
+    5.jpg,Echo,,5,,Saturday,,
+    6.jpg,Echo,,6,,,,Saturday
+    """
+  stdout = """
+    Echo/1930/
+      1930-04-14 No 1 [1].jpg  <- 1.jpg
+
+    Conflict in Echo from No 4 to No 5. By its calendar, these can't all be right:
+      notes.csv line 3 (4.jpg): No 4 appeared on a Thursday
+      notes.csv line 4 (5.jpg): No 5 appeared on a Saturday
+
+    Not moved:
+      4.jpg: it's caught in a conflict
+      5.jpg: it's caught in a conflict
+      6.jpg: its solution_day is about No 5, which is caught in a conflict
+
+    1 to rename, 0 already filed, 3 not moved.
+    Done.
+
+    """
+  with_files(complete_echo, run_header + rows, ["1.jpg", "4.jpg", "5.jpg", "6.jpg"], () => {
+    expect run_command("rename c") == CommandResult { exit_code: 1, stdout }
+    expect read_file("c/6.jpg") == "6.jpg"
+  })
+}
+
+test "a disputed solution_day holds a printed date or a lone solution, but yesterday doesn't"
+    with scenarios {
+  rows = """
+    a.jpg,Echo,,5,,Sunday,,
+    b.jpg,Echo,,6,1930-04-23!,,,1930-04-22
+    c.jpg,Echo,,,,,5,Tuesday
+    d.jpg,Echo,,6,,,previous,yesterday
+    e.jpg,Echo,,,,,5,
+    f.jpg,Echo,,7,,,previous,Wednesday
+    ,Echo,,6,1930-04,,,Tuesday
+    """
+  previewed = """
+    Echo/1930/
+      1930-04-23 No 6 with solution 5 [d].jpg  <- d.jpg
+          solution: Echo/1930/1930-04-24 No 7 with solution 6 [f].jpg
+      1930-04-23 solution 5 [e].jpg  <- e.jpg
+      1930-04-24 No 7 with solution 6 [f].jpg  <- f.jpg
+
+    Conflict in Echo at No 5. By its calendar, this can't be right:
+      notes.csv line 2 (a.jpg): No 5 appeared on a Sunday
+
+    Not moved:
+      a.jpg: it's caught in a conflict
+      b.jpg: its solution_day is about No 5, which is caught in a conflict
+      c.jpg: its solution_day is about No 5, which is caught in a conflict
+
+    3 to rename, 0 already filed, 3 not moved.
+
+    """
+  indexed = """
+    file,paper,run,number,earliest,latest,now_at,solution_at
+    "a.jpg","Echo","","5","","","a.jpg","b.jpg; c.jpg; d.jpg; e.jpg"
+    b.jpg,Echo,,6,,,b.jpg,f.jpg
+    c.jpg,Echo,,,,,c.jpg,
+    d.jpg,Echo,,6,1930-04-23,1930-04-23,d.jpg,f.jpg
+    e.jpg,Echo,,,1930-04-23,1930-04-23,e.jpg,
+    f.jpg,Echo,,7,1930-04-24,1930-04-24,f.jpg,
+
+    """
+  scans: List<Text> = ["a.jpg", "b.jpg", "c.jpg", "d.jpg", "e.jpg", "f.jpg"]
+  with_files(complete_echo, run_header + rows, scans, () => {
+    expect run_command("preview c") == CommandResult { exit_code: 1, stdout: previewed }
+    expect run_command("index c") == CommandResult { exit_code: 1, stdout: indexed }
+  })
+}
+
+test "a scan that's in a conflict keeps that reason, and a held scan's puzzle isn't in doubt"
+    with scenarios {
+  rows = """
+    ,Echo,,10,1930-03-04,,,
+    a.jpg,Echo,,12,,,,Wednesday
+    ,Echo,,14,1930-03-05,,,
+    b.jpg,Echo,,15,,,12,Thursday
+    c.jpg,Echo,,16,,,15,1930-03-10
+    ,Echo,,17,1930-03-12,,,
+    """
+  stdout = """
+    Echo/1930/
+      1930-03-11 No 16 with solution 15 [c].jpg  <- c.jpg
+
+    Conflict in Echo from No 10 to No 14. By its calendar, these can't all be right:
+      notes.csv line 2: No 10 is dated 1930-03-04
+      notes.csv line 4: No 14 is dated 1930-03-05
+
+    Not moved:
+      a.jpg: it's caught in a conflict
+      b.jpg: its solution_day is about No 12, which is caught in a conflict
+
+    1 to rename, 0 already filed, 2 not moved.
+
+    """
+  with_files(open_echo, run_header + rows, ["a.jpg", "b.jpg", "c.jpg"], () => {
+    expect run_command("preview c") == CommandResult { exit_code: 1, stdout }
+  })
+}
