@@ -23,6 +23,7 @@ None.
 13. Notes with no `!` mark get the answers that they would if there were no such mark.
 14. A scan that's caught in a conflict stays put, even if its date is printed and papers.txt is to
     blame.
+15. No scan is renamed while a date or a weekday in its own row goes uncounted.
 
 ## Other rules that a user would notice
 - Each puzzle has a day to itself, and a run skips no numbers. A paper that skipped or repeated one

@@ -68,6 +68,12 @@ pub type Collection {
   // Rule 12: a scan with a printed date never gets another day, or a range.
   claim every scan in @plan.scans { keeps_printed_day(@runs, @conflicts, scan) }
 
+  // Rule 15: no scan is dated or moved while a date or a weekday in its own row goes uncounted.
+  claim every scan in @plan.scans {
+    is_counted_in_full(@conflicts, scan.note)
+      or (scan.dates is none and scan.action is not :move(_, _))
+  }
+
 spec fn have_their_ranges(
   details: Run,
   run: Int,
@@ -100,6 +106,22 @@ spec fn keeps_printed_day(all_runs: [Run], reported: [RunConflict], scan: Scan) 
     is_disputed(dating.conflicts_in(reported, run), note.line, number)
   } else {
     note.weekday is some(weekdays) and not days.falls_on(day, weekdays)
+  }
+}
+
+// By rule 1, what a note says is counted unless it's in dispute, and a note with no place in the
+// count goes by its own date and weekday. A `solution_day` is only said if it has both its puzzles.
+spec fn is_counted_in_full(reported: [RunConflict], note: Note) -> Bool {
+  opaque
+  run = note.run else return false
+  if note.solution_day is not none and (note.printed_with is none or note.solution is none) {
+    return false
+  }
+
+  every clue: Clue {
+    if dating.says(note, clue) and clue.fact is not :appeared {
+      not is_disputed(dating.conflicts_in(reported, run), clue.line, clue.number)
+    }
   }
 }
 
@@ -151,6 +173,7 @@ spec fn stay_put(scans: [Scan], run: Int, low: Int, high: Int) -> Bool {
 // What's in a collection's folder, before anything is worked out from it.
 pub type Contents { pub readonly runs: List<Run>, pub readonly notes: List<Note>, listing: Listing }
   claim notes.files_differ(@notes) and notes.are_rightly_unplaced(@runs, @notes)
+  claim every note in @notes { notes.has_no_stray_solution_day(note) }
 
 pub fn read(folder: io.Folder) -> Contents {
   claim never uses files except [files.read]

@@ -109,9 +109,20 @@ pub spec fn are_rightly_unplaced(runs: [Run], notes: [Note]) -> Bool {
   }
 }
 
+// In a known run, a `solution_day` is about some puzzle, and its note has a place or is unplaced.
+pub spec fn has_no_stray_solution_day(note: Note) -> Bool {
+  if note.run is none or note.solution_day is none { return true }
+
+  note.solution is not none and (note.printed_with is not none or note.unplaced_by is not none)
+}
+
 pub fn parse(text: Str, runs: [Run]) -> List<Note> {
   claim if succeeds { files_differ(result) }
   claim if succeeds { are_rightly_unplaced(runs, result) }
+  claim if succeeds {
+    every note in result { has_no_stray_solution_day(note) }
+  }
+
   claim if succeeds {
     every note in result { note.unplaced_by is not none or agrees_with(result, note) }
   }
@@ -124,6 +135,7 @@ pub fn parse(text: Str, runs: [Run]) -> List<Note> {
     columns = read_header(reader.row)
     while reader.next() {
       invariant every earlier in notes { earlier.unplaced_by is none }
+      invariant every earlier in notes { has_no_stray_solution_day(earlier) }
       invariant files_differ(notes)
       invariant every earlier in notes {
         if earlier.file is some(file) { files.has(file) }
@@ -315,6 +327,8 @@ fn row_of(columns: [Column?], cells: [Text]) -> Row {
 }
 
 fn read_note(row: Row, runs: [Run], line: Int) -> Note {
+  claim if succeeds { has_no_stray_solution_day(result) }
+
   var note = Note { line, run: find_run(row, runs) }
   if row.get(:file) is some(text) { note.file = read_file_name(text) }
   if row.get(:number) is some(text) { note.number = read_number(text) }

@@ -9,6 +9,7 @@ proof fn rules_reach_scans(
   scans: [Scan],
 ) {
   require verdicts.size == all_notes.size
+  require every note in all_notes { notes.has_no_stray_solution_day(note) }
   require every run, details in all_runs {
     dating.is_run_dated(details.schedule, all_notes, run, reported, verdicts)
   }
@@ -61,6 +62,27 @@ proof fn rules_reach_scans(
       }
     }
   }
+
+  claim every scan in scans {
+    scan.dates is none or is_counted_in_full(reported, scan.note)
+  } by {
+    if scan.note.run is some(run) and run < all_runs.size {
+      dated_rows_count(all_runs[run], run, all_notes, reported, scans, scan)
+    }
+  }
+}
+
+proof fn dated_rows_count(
+  details: Run,
+  run: Int,
+  all_notes: [Note],
+  reported: [RunConflict],
+  scans: [Scan],
+  scan: Scan,
+) {
+  require have_their_ranges(details, run, all_notes, reported, scans)
+  require scans.has(scan), scan.note.run == run, notes.has_no_stray_solution_day(scan.note)
+  claim scan.dates is none or is_counted_in_full(reported, scan.note)
 }
 
 proof fn printed_day_is_kept(
