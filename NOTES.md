@@ -47,6 +47,9 @@ None.
   that the puzzle appeared on a Saturday, and not which one.
 - It's a mistake if `previous`, or a `solution_day` with no `solution`, works out to less than No 1.
   A solution that's written as `0` is taken.
+- A scan gets no dates and stays put if its `solution_day` gives a weekday or a date for a puzzle
+  that a conflict covers. That's only given as its reason if it would otherwise have dates. The rest
+  of its row still counts, and such a row with no file isn't reported.
 - A "yesterday" still counts when a conflict covers the previous puzzle, unless it names that note.
 - A clipping with only a solution is dated as the puzzle that it was printed with, by
   `solution-lag`. If another note shows that solution with a different puzzle, it's a mistake until

@@ -75,6 +75,9 @@ says `yesterday`, or has a printed date and no `solution_day`. To file it, mend 
 the number of its day's puzzle. `previous` always goes by the lag, so write the solution's number
 where the paper did otherwise.
 
+A scan stays put, with no dates, if its `solution_day` gives a weekday or a date for a puzzle that's
+caught in a conflict, since that cell can't be counted. Settle the conflict to file it.
+
 If a run's first puzzles carry the last solutions of the run before, leave their `solution` and
 `solution_day` blank, since links never cross runs.
 
@@ -167,8 +170,8 @@ Proved, of the dates:
 - A run's calendar has just the days that papers.txt allows and the printed dates of its own notes.
   A day must have had a puzzle just if papers.txt allows it, and it's `complete` and not `doubtful`.
 - A scan with a printed date never gets another day, or a range. It gets its day unless it has no
-  run, is caught in a conflict, gives another weekday, or is an unplaced solution with a
-  `solution_day`.
+  run, is caught in a conflict, gives another weekday, or has a `solution_day` that isn't counted.
+- No scan is dated or moved while a date or a weekday in its own row goes uncounted.
 - A scan's range has every date that its run's notes allow it, and they allow both of its ends. So a
   date is exact just when only one is left. If there's a conflict, only undisputed evidence counts.
 - A scan with no number and no solution gets the range of the publishing days that suit its own date
@@ -179,7 +182,8 @@ Proved, of the dates:
 - A run has a conflict just if its notes can't all be true. Each conflict is either two examples
   that contradict each other, or clues that can't all be true and have none to spare. It covers only
   the numbers from its lowest clue to its highest.
-- A numbered scan of a known run gets a range unless a conflict covers its number or names its note.
+- A numbered scan of a known run gets a range unless a conflict covers its number, names its note,
+  or covers a puzzle for which its `solution_day` gives a weekday or a date.
 - A clipping with only a solution is never counted with a different puzzle from the one that another
   note of its run shows that solution with.
 - Such a clipping is left unplaced just if a note of its run has a number and a solution that aren't

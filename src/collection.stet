@@ -103,7 +103,8 @@ spec fn keeps_printed_day(all_runs: [Run], reported: [RunConflict], scan: Scan) 
   }
 
   if note.printed_with is some(number) {
-    is_disputed(dating.conflicts_in(reported, run), note.line, number)
+    found = dating.conflicts_in(reported, run)
+    is_disputed(found, note.line, number) or dating.has_disputed_solution_day(found, note)
   } else {
     note.weekday is some(weekdays) and not days.falls_on(day, weekdays)
   }

@@ -11,7 +11,13 @@ import ./notes { Note, OddLag }
 import ./papers { Run }
 import ./runs { is_disputed }
 
-pub type Undated = no_run | no_evidence | off_calendar | disputed | unplaced(OddLag)
+pub type Undated =
+  | no_run
+  | no_evidence
+  | off_calendar
+  | disputed
+  | disputed_solution_day(Number)
+  | unplaced(OddLag)
 
 pub fn Undated.reason(self) -> Text {
   match self {
@@ -19,6 +25,8 @@ pub fn Undated.reason(self) -> Text {
     :no_evidence => "its note has no number or date"
     :off_calendar => "its date and weekday fit no publishing day"
     :disputed => "it's caught in a conflict"
+    :disputed_solution_day(solved) =>
+      "its solution_day is about No {solved}, which is caught in a conflict"
     :unplaced(odd) => odd.reason()
   }
 }
@@ -94,14 +102,22 @@ pub spec fn can_do_without_lag(note: Note) -> Bool {
   note.date is some(:printed(_)) and note.solution_day is none
 }
 
-// A note that's in dispute, or can't be dated until it's placed, has no dates. Any other has the
-// range of its day's puzzle, or else goes by its own date.
+// Its `solution_day` gives a weekday or a date for a puzzle that a conflict covers.
+pub spec fn has_disputed_solution_day(found: [Conflict], note: Note) -> Bool {
+  note.solution_day is some(:on_weekday(_) | :dated(_))
+    and note.solution is some(solved)
+    and conflicts.is_covered(found, solved, solved)
+}
+
+// A note that's in dispute, even just by its `solution_day`, has no dates. Nor has one that needs
+// to be placed first. Any other has the range of its day's puzzle, or else goes by its own date.
 pub spec fn are_dates_of(grounds: Grounds, note: Note, dates: Span?) -> Bool {
   opaque
   if note.unplaced_by is not none and not can_do_without_lag(note) { return dates is none }
 
   number = note.printed_with else return are_own_dates(grounds.calendar, note, dates)
   if is_disputed(grounds.conflicts, note.line, number) { return dates is none }
+  if has_disputed_solution_day(grounds.conflicts, note) { return dates is none }
 
   dates is some(span) and is_range_of(grounds.calendar, grounds.trusted, number, span)
 }
@@ -194,7 +210,16 @@ fn verdict_on(calendar: Calendar, spans: Spans, note: Note) -> Verdict {
   if needs_place and note.unplaced_by is some(odd) { return :undated(:unplaced(odd)) }
 
   number = note.printed_with else return date_alone(calendar, note)
-  if spans.get((note.line, number)) is some(span) { :dated(span) } else { :undated(:disputed) }
+  span = spans.get((note.line, number)) else return :undated(:disputed)
+
+  // A "yesterday" is a clue about the note's own puzzle, so it's been counted.
+  if note.solution_day is some(:on_weekday(_) | :dated(_))
+      and note.solution is some(solved)
+      and not spans.has((note.line, solved)) {
+    return :undated(:disputed_solution_day(solved))
+  }
+
+  :dated(span)
 }
 
 // Gives its verdict to each note in this run, and returns the run's conflicts.
@@ -242,6 +267,10 @@ fn date_notes(
 
     if note.run != run { continue }
     prove if note.printed_with is some(number) {
+      clues.has(Clue { number, fact: :appeared, line: note.line })
+    }
+
+    prove if note.printed_with is not none and note.solution is some(number) {
       clues.has(Clue { number, fact: :appeared, line: note.line })
     }
 
