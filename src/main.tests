@@ -1183,3 +1183,68 @@ test "a scan that's in a conflict keeps that reason, and a held scan's puzzle is
     expect run_command("preview c") == CommandResult { exit_code: 1, stdout }
   })
 }
+
+test "a line that's below indented runs, and isn't indented itself, stops everything"
+    with scenarios {
+  level_break = """
+    paper Echo
+      run daily
+        days mon-sat 1930
+        complete 1930
+      run prize
+        days sun 1930
+      break every 12-25
+    """
+  outdented_lag = """
+    paper Echo
+      days mon-sat 1930
+      run daily
+    \tcomplete 1930
+      run junior
+    solution-lag 2
+    """
+  (command, papers_text, line) = each(("rename c", level_break, 7), ("lookups c", outdented_lag, 6))
+  rows = ",Echo,daily,10,1930-12-24,,,\na.jpg,Echo,daily,11,,,,\n"
+  advised = "indent this line further than its `run` line, or move it above the first run"
+  with_files(papers_text, run_header + rows, ["a.jpg"], () => {
+    stderr = "clipfile: papers.txt line {line}: {advised}\n"
+    expect run_command(command) == CommandResult { exit_code: 2, stderr }
+    expect read_file("c/a.jpg") == "a.jpg"
+  })
+}
+
+test "comments needn't be indented, nor the runs of another paper" with scenarios {
+  papers_text = """
+    paper Echo
+      break every 12-25
+      run daily
+        days mon-sat 1930
+    # from the bound volumes
+
+    \tcomplete 1930
+    paper Post
+      days mon-sat 1930
+      complete 1930
+      run early
+      run late
+      break every 12-25
+    """
+  rows = """
+    ,Echo,daily,10,1930-12-24,,,
+    a.jpg,Echo,daily,11,,,,
+    ,Post,early,10,1930-12-24,,,
+    b.jpg,Post,early,11,,,,
+    ,Post,late,10,1930-12-24,,,
+    c.jpg,Post,late,11,,,,
+    """
+  stdout = """
+    file,paper,run,number,earliest,latest,now_at,solution_at
+    a.jpg,Echo,daily,11,1930-12-26,1930-12-26,a.jpg,
+    b.jpg,Post,early,11,1930-12-25,1930-12-25,b.jpg,
+    c.jpg,Post,late,11,1930-12-26,1930-12-26,c.jpg,
+
+    """
+  with_files(papers_text, run_header + rows, ["a.jpg", "b.jpg", "c.jpg"], () => {
+    expect run_command("index c") == CommandResult { stdout }
+  })
+}
