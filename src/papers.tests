@@ -89,3 +89,56 @@ test "a run needs publishing days" {
 test "no text makes it panic" (keyword: Text, rest: Text) {
   _ = mistakes_in("paper a\n{keyword} {rest}\ndays {rest}\nbreak every {rest}")
 }
+
+table Indent    | text: Str  | width: Int {
+  flush         | ""         | 0
+  two           | "  "       | 2
+  eight         | "        " | 8
+  tab           | "\t"       | 8
+  space_and_tab | " \t"      | 9
+}
+
+data RunLayout { heading: Indent, lines: [Indent?; 2] }
+
+// Each `break` is for the year of its line's number, which shows the runs that it has reached.
+test "in any layout, a line is its run's, unless it breaks the pattern of indented runs" (
+  layouts: [[RunLayout; 2]; 2],
+  elsewhere: Indent,
+) {
+  var lines = List<Text>(), refused = List<Int>(), breaks = List<List<Dates>>()
+  for paper, runs in layouts {
+    lines.extend(["{elsewhere.text}paper {paper}", "{elsewhere.text}days sat 1931"])
+    var is_indented = false, not_indented = List<Int>()
+    for run, layout in runs {
+      lines.push("{layout.heading.text}Run {run}")
+      var own = List<Dates>()
+      for drawn in layout.lines {
+        indent = drawn else {
+          lines.extend(["{elsewhere.text}# a comment", "{elsewhere.text}"])
+          continue
+        }
+
+        year = (lines.size + 1).zero_pad(4)
+        lines.push("{indent.text}break {year}")
+        own.push(:once(span(year)))
+        if indent.width > layout.heading.width {
+          is_indented = true
+        } else {
+          not_indented.push(lines.size)
+        }
+      }
+
+      breaks.push(own)
+    }
+
+    if is_indented { refused.append(not_indented) }
+  }
+
+  parsed = parse(lines.join("\n")) catch e {
+    expect e.mistakes.map(mistake => mistake.line) == refused
+    return
+  }
+
+  expect refused == []
+  expect parsed.map(run => run.schedule.breaks) == breaks
+}
