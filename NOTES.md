@@ -24,6 +24,8 @@ None.
 14. A scan that's caught in a conflict stays put, even if its date is printed and papers.txt is to
     blame.
 15. No scan is renamed while a date or a weekday in its own row goes uncounted.
+16. Where a paper's runs are indented, no line that's level with a `run` line, or left of it, is
+    taken as that run's.
 
 ## Other rules that a user would notice
 - Each puzzle has a day to itself, and a run skips no numbers. A paper that skipped or repeated one
@@ -68,6 +70,8 @@ None.
 - A row with no file needs a number or a solution, even if its date is printed.
 - A mistake in either file, even an unknown column, stops everything, since the lost evidence could
   hide a conflict.
+- A line in a run is compared with its own `run` line's indent, and `run` and `paper` lines may have
+  any. A line that can't be read only gets that mistake, even if it should be indented too.
 - A cell of several lines is a mistake if, spaces aside, it begins with a line break or the
   separator, or if a paper's name stands between its separators. That's how rows look between two
   ditto marks (`"`).

@@ -45,6 +45,10 @@ range such as `1930-03-04..1931`, and weekdays look like `Saturday`, `mon-sat` o
         days sun 1930..1939
         solution-lag 2                # a solution is printed two puzzles later, and not one
 
+You needn't indent. But if any line in a paper's runs is indented further than its `run` line, all
+the lines in that paper's runs must be. One that isn't is a mistake: indent it, or move it above the
+first run if it's for them all. A tab counts as eight spaces. Comments and blank lines don't count.
+
 A paper may have skipped days that you don't know about. So counting forward from an example gives
 a clipping's earliest date, counting back from a later one gives its latest, and the date is exact
 when they meet. Where the calendar is `complete`, one example is enough.
@@ -224,7 +228,7 @@ Only tested:
 - How long `lookups` takes. It's usually a second or two on 30,000 notes, even with many conflicts,
   but one wrong weekday can make it a minute in a calendar that runs to 9999.
 - Reading the two files, which includes finding a note's run, counting by `solution-lag`, and
-  noticing `!` marks, ditto marks and columns with no name. Listing the folder.
+  noticing indents, `!` marks, ditto marks and columns with no name. Listing the folder.
 - How a name spells its dates and numbers, which files a later run takes for filed scans, and which
   names count as the same but for their case.
 - That an example on a day without a puzzle is named by itself, and which reason is given for a scan

@@ -8,6 +8,8 @@ import ./mistakes { BadFile, BadLine, Mistake }
 
 pub const file_name = "papers.txt"
 
+const spaces_per_tab = 8
+
 // A name becomes part of each scan's path, where the first bracket starts the scan's tag.
 pub type Name = Text where not it.has('[')
 
@@ -26,7 +28,13 @@ pub fn Run.title(self) -> Text {
 pub fn is_same_name(a: Str, b: Str) -> Bool { unicode.name_key(a) == unicode.name_key(b) }
 
 // A paper's section of the file. Each of its runs starts as a copy of `common`.
-data Paper { common: Run, runs: List<Run> = [] }
+data Paper {
+  common: Run,
+  runs: List<Run> = [],
+  run_indent: Int = 0,               // That of the latest `run` line.
+  has_indented_runs: Bool = false,   // Some line in a run is indented further than its `run` line.
+  unindented_lines: List<Int> = [],  // The lines in runs that aren't.
+}
 
 // Returns the runs of all the papers.
 pub fn parse(text: Str) -> List<Run> {
@@ -34,10 +42,15 @@ pub fn parse(text: Str) -> List<Run> {
   for index, line in text.trim_prefix("\u{feff}").lines() {
     content = line.cut('#').0.trim()
     if content.is_empty() { continue }
-    read_line(edit papers, content, index + 1) catch e {
+    read_line(edit papers, content, indent_of(line), index + 1) catch e {
       found.push(Mistake { line: index + 1, message: e.message })
     }
   }
+
+  // A line that can't be read is only given that mistake, since it may be a misspelled `run`.
+  found.append(papers.flat_map(paper => paper.layout_mistakes()))
+  found.sort_by(mistake => mistake.line)
+  found.dedup_by(mistake => mistake.line)
 
   var runs = List<Run>()
   for paper in papers {
@@ -54,7 +67,20 @@ pub fn parse(text: Str) -> List<Run> {
   runs
 }
 
-fn read_line(edit papers: List<Paper>, content: Str, line: Int) {
+// Among indented runs, a line that isn't indented looks like the whole paper's.
+fn Paper.layout_mistakes(self) -> List<Mistake> {
+  if not @has_indented_runs { return [] }
+
+  message = "indent this line further than its `run` line, or move it above the first run"
+  @unindented_lines.map(line => Mistake { line, message })
+}
+
+fn indent_of(line: Str) -> Int {
+  margin = line[..line.size - line.trim_start().size]
+  margin.count(" ") + spaces_per_tab * margin.count("\t")
+}
+
+fn read_line(edit papers: List<Paper>, content: Str, indent: Int, line: Int) {
   (word, rest) = first_word(content)
   keyword = word.lower_ascii()
   if keyword == "paper" {
@@ -68,11 +94,18 @@ fn read_line(edit papers: List<Paper>, content: Str, line: Int) {
   if papers.is_empty() { fail BadLine { message: "expected a `paper` line first" } }
   edit paper = papers[papers.size - 1]
   if keyword == "run" {
+    paper.run_indent = indent
     check_name(rest, is_repeated: paper.runs.any(run => is_same_name(run.name, rest)))
     paper.runs.push(Run { ..paper.common, name: rest, line })
   } else if paper.runs.is_empty() {
     paper.common.apply(keyword, rest)
   } else {
+    if indent > paper.run_indent {
+      paper.has_indented_runs = true
+    } else {
+      paper.unindented_lines.push(line)
+    }
+
     paper.runs[paper.runs.size - 1].apply(keyword, rest)
   }
 }

@@ -90,6 +90,21 @@ test "no text makes it panic" (keyword: Text, rest: Text) {
   _ = mistakes_in("paper a\n{keyword} {rest}\ndays {rest}\nbreak every {rest}")
 }
 
+test "an unindented line is reported in order with the other mistakes, and only once" {
+  text = """
+    paper Echo
+    run a
+    days sat 1931
+    rnu b
+      days sat
+    """
+  expect mistakes_in(text) == [
+    "3: indent this line further than its `run` line, or move it above the first run",
+    "4: expected paper, run, days, break, complete, doubtful or solution-lag",
+    "5: expected {days.span_forms}",
+  ]
+}
+
 table Indent    | text: Str  | width: Int {
   flush         | ""         | 0
   two           | "  "       | 2
