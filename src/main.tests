@@ -1248,3 +1248,22 @@ test "comments needn't be indented, nor the runs of another paper" with scenario
     expect run_command("index c") == CommandResult { stdout }
   })
 }
+
+test "one example dates the scans of a paper that's still going" with scenarios {
+  papers_text = "paper Echo\n  days mon-sat 1926..9999\n  complete 1926..9999\n  break 1926-04-02\n"
+  rows = """
+    a.jpg,Echo,,1,1926-01-01,Friday,,
+    b.jpg,Echo,,100,,Wednesday,,
+    c.jpg,Echo,,3000,,Friday,,
+    """
+  stdout = """
+    file,paper,run,number,earliest,latest,now_at,solution_at
+    a.jpg,Echo,,1,1926-01-01,1926-01-01,a.jpg,
+    b.jpg,Echo,,100,1926-04-28,1926-04-28,b.jpg,
+    c.jpg,Echo,,3000,1935-08-02,1935-08-02,c.jpg,
+
+    """
+  with_files(papers_text, run_header + rows, ["a.jpg", "b.jpg", "c.jpg"], () => {
+    expect run_command("index c") == CommandResult { stdout }
+  })
+}
