@@ -5,11 +5,13 @@ import datetime
 import hashlib
 import os
 import pathlib
+import random
 import resource
 import subprocess
 
 PUZZLES = 3_000
 MAX_SECONDS = 10
+DRAWN_CASES = 16
 GOOD_FRIDAY = datetime.date(1926, 4, 2)
 
 
@@ -87,3 +89,25 @@ preview, ranges = run_all("wrong-weekday", has_conflict=True)
 assert preview.count("Conflict in") == 1 and "Conflict in Echo from No 2899 to No 2901." in preview
 assert truth.keys() - ranges.keys() == {2_899, 2_900, 2_901}
 assert all(earliest == str(truth[number]) for number, (earliest, _) in ranges.items())
+
+# Collections of the same kind: any mix of breaks, with many weekdays or few, with dated examples or
+# none, and with every note right or with a wrong weekday anywhere.
+for seed in range(DRAWN_CASES):
+    rng = random.Random(seed)
+    is_yearly = rng.random() < 0.3
+    one_offs = rng.sample(list(true_dates(1926, is_christmas).values()), rng.choice([0, 1, 1, 3]))
+    breaks = [f"break {day}" for day in one_offs] + ["break every 12-25"] * is_yearly
+    truth = true_dates(1926, lambda day: day in one_offs or (is_yearly and is_christmas(day)))
+    dates = {number: truth[number] for number in rng.sample(list(truth), rng.choice([0, 0, 1]))}
+    hinted = {n: truth[n] for n in rng.sample(list(truth), rng.choice([100, 1_000, PUZZLES]))}
+    is_wrong = seed % 2 == 1
+    if is_wrong:
+        hinted[rng.choice(list(hinted))] += datetime.timedelta(days=3)
+
+    print(f"drawn case {seed}")
+    write("drawn", "1926..9999", breaks, dates, weekdays_of(hinted))
+    ranges = ranges_in(run("index", "drawn", int(is_wrong)))
+    assert (ranges.keys() == truth.keys()) != is_wrong
+    for number, (earliest, latest) in ranges.items():
+        assert earliest <= str(truth[number]) <= latest, number
+        assert earliest == latest or is_wrong or not dates, number
