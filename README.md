@@ -159,6 +159,26 @@ If the examples are right, a calendar that's *short* lacks publishing days betwe
 you don't, `doubtful` can mend it, as `doubtful 1930-03-11..1930-03-23` does here. If there's only
 the heading, `preview` names the clues that conflict.
 
+## How long it takes
+30,000 notes usually take under a second to date. The times below are for 3,000 scans, each with its
+weekday, in a `mon-sat` calendar that's `complete` for all its years. `index` takes as long as
+`preview`, and `rename` adds about half a second for moving them all.
+
+| The collection | Years | `preview` | `lookups` |
+|-|-|-|-|
+| A forgotten yearly break, which makes 1,442 conflicts | 1920..2026 | 2 to 4 s | under 0.1 s |
+| Correct notes, with one dated example and one break | 1926..9999 | 0.1 s | 0.2 s |
+| One wrong weekday, and no dated example | 1920..9999 | 0.4 s | 0.1 s |
+
+Two things are still slow in a long `complete` calendar. For both, end `complete` at the last year
+that you've checked, even if `days` goes further.
+- **Many conflicts among hints.** Each takes about 2 ms for every century of the calendar. So the
+  forgotten break takes half a minute on 30,000 notes, and over three minutes on 3,000 if the years
+  run to 9999. `lookups` stays quick, since it doesn't name them.
+- **A few hints that are thousands of scans apart, with a one-off break between them,** even if
+  they're right. With no dated example, weekdays on just the first and last of 3,000 scans, and
+  years that run to 9999, `preview` takes 20 s and `lookups` 30 s.
+
 ## What's proved, and what's tested
 The proofs start from papers.txt, the notes and the list of files as they were read. They end at
 the calls that rename, and say nothing of a run that panics. src/collection.stet has the main
@@ -194,8 +214,7 @@ Proved, of the dates:
   `solution-lag` apart, and it doesn't say "yesterday". It then gets no dates and isn't moved,
   unless it has a printed date and no `solution_day`. An unplaced row with no file is a mistake.
 - A solution's number that's worked out from its row's number is never 0.
-- Dating never loops forever. How long it takes isn't proved. 30,000 notes usually take a second or
-  two, but conflicts among hints can take minutes, even on 3,000 notes. REVIEWS.md has the cases.
+- Dating never loops forever. How long it takes isn't proved.
 
 Proved, of the scans:
 - Each note on a file gives one scan. It's only moved if it has dates and is found in just one
@@ -225,8 +244,7 @@ Proved, of the lookups (src/advice.stet has the main claim):
 Only tested:
 - Where the stretches are parted, which puzzle of each is chosen, and their order. That a conflict
   lists every pair of neighbors that it should, and no other pair.
-- How long `lookups` takes. It's usually a second or two on 30,000 notes, even with many conflicts,
-  but one wrong weekday can make it a minute in a calendar that runs to 9999.
+- How long the commands take.
 - Reading the two files, which includes finding a note's run, counting by `solution-lag`, and
   noticing indents, `!` marks, ditto marks and columns with no name. Listing the folder.
 - How a name spells its dates and numbers, which files a later run takes for filed scans, and which

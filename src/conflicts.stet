@@ -2,7 +2,7 @@
 part proofs/conflicts
 
 import ./calendar { Calendar, Issue }
-import ./counting
+import ./counting { agree }
 import ./days { Span }
 import ./evidence { Clue, Number, allows, can_follow, contradict, in_order }
 import ./histories { History, can_all_be_true, explains, fewer_agree }
@@ -218,32 +218,6 @@ pub fn among_examples(calendar: Calendar, clues: [Clue]) -> List<Conflict> {
   found.keys()
 }
 
-fn agree(calendar: Calendar, clues: [Clue]) -> Bool {
-  proved require in_order(clues)
-
-  claim result == can_all_be_true(calendar, clues)
-
-  // The search calls this often, and most clues only say that a puzzle appeared. Between two other
-  // clues, that's counted anyway.
-  var telling = List<Clue>()
-  for i, clue in clues {
-    invariant in_order(telling)
-    invariant every kept in telling { clues[..i].has(kept) }
-    invariant every at in 0..i {
-      telling.has(clues[at]) or (clues[at].fact is :appeared and 0 < at < clues.size - 1)
-    }
-
-    is_implied = clue.fact is :appeared and 0 < i < clues.size - 1
-    if not is_implied { telling.push(clue) }
-  }
-
-  prove every history: History {
-    explains(calendar, history, telling) == explains(calendar, history, clues)
-  }
-
-  counting.is_consistent(calendar, telling)
-}
-
 // Returns the size of the shortest prefix of the clues that conflicts. It tries short ones first,
 // so that a run with many conflicts isn't counted to its end for each.
 fn conflicting_prefix(calendar: Calendar, clues: [Clue]) -> Int? {
@@ -266,12 +240,21 @@ fn conflicting_prefix(calendar: Calendar, clues: [Clue]) -> Int? {
   min(limit, clues.size).partition_point(size => agree(calendar, clues[..size]))
 }
 
-// Returns where the shortest suffix that conflicts begins.
+// Returns where the shortest suffix that conflicts begins. It too tries short ones first, since
+// each try that conflicts may be counted to the calendar's end.
 fn conflicting_suffix(calendar: Calendar, clues: [Clue]) -> Int {
   proved require in_order(clues), not can_all_be_true(calendar, clues)
   claim 0 <= result < clues.size and not can_all_be_true(calendar, clues[result..])
 
-  clues.size - clues.size.partition_point(size => agree(calendar, clues[clues.size - size..]))
+  var limit = 1
+  while limit < clues.size and agree(calendar, clues.last_items(limit)) {
+    decreases max(clues.size - limit, 0)
+
+    limit *= 2
+  }
+
+  clues.size
+    - min(limit, clues.size).partition_point(size => agree(calendar, clues.last_items(size)))
 }
 
 // Returns the size of the shortest prefix of the clues that conflicts with the `later` ones.

@@ -3,6 +3,11 @@
 // Counting forward starts every puzzle at the first issue, and only moves one later when the
 // evidence rules out where it is. So if it comes to rest, no puzzle can be any earlier, and the
 // positions agree with all the evidence. Counting backward is its mirror image.
+//
+//
+// Two hints that don't suit a complete calendar move each other along it a week at a time, perhaps
+// to its end, and mustn't carry the whole run with them each week. So a count spreads out both ways
+// from the last clue that moved its neighbor, and meets the nearest one that disagrees first.
 part proofs/counting
 
 import ./calendar { Calendar }
@@ -40,6 +45,85 @@ fn too_far(calendar: Calendar, earlier: Clue, from: Int, later: Clue, to: Int) -
   calendar.sure_between(from, to - back) >= gap - back
 }
 
+// Returns the first position, from `from` on, that isn't too far before the later clue's.
+fn first_in_reach(calendar: Calendar, earlier: Clue, from: Int, later: Clue, to: Int) -> Int {
+  proved require earlier.number <= later.number
+  claim from <= result and not too_far(calendar, earlier, result, later, to)
+  claim every at in from..result {
+    every further: Int {
+      further < to or not can_follow(calendar, earlier, at, later, further)
+    }
+  }
+
+  if not too_far(calendar, earlier, from, later, to) { return from }
+
+  // The move is usually short, so this only searches as far as the clue could go.
+  room = to - (later.number - earlier.number) - from
+  from + room.partition_point(step => too_far(calendar, earlier, from + step, later, to))
+}
+
+// Returns the last position, up to `to`, that isn't too far after the earlier clue's.
+fn last_in_reach(calendar: Calendar, earlier: Clue, from: Int, later: Clue, to: Int) -> Int {
+  proved require earlier.number <= later.number
+  claim result <= to and not too_far(calendar, earlier, from, later, result)
+  claim every at in result + 1..=to {
+    every further: Int {
+      further > from or not can_follow(calendar, earlier, further, later, at)
+    }
+  }
+
+  if not too_far(calendar, earlier, from, later, to) { return to }
+
+  room = to - (later.number - earlier.number) - from
+  to - room.partition_point(step => too_far(calendar, earlier, from, later, to - step))
+}
+
+// Returns the first position that the clue allows, from this one on.
+fn first_allowed(calendar: Calendar, clue: Clue, from: Int) -> Int? {
+  claim if result is some(found) { from <= found and allows(calendar, clue, found) }
+  claim every at in from..calendar.issues.size {
+    if allows(calendar, clue, at) { result is some(found) and found <= at }
+  }
+
+  if allows(calendar, clue, from) { return from }
+  if clue.fact is :dated(span) {
+    at = calendar.first_from(span.first)
+    return if at > from and allows(calendar, clue, at) { at } else { none }
+  }
+
+  for at in from + 1..calendar.issues.size {
+    if allows(calendar, clue, at) { return at }
+  }
+
+  none
+}
+
+// Returns the last position that the clue allows, up to this one.
+fn last_allowed(calendar: Calendar, clue: Clue, until: Int) -> Int? {
+  claim if result is some(found) { found <= until and allows(calendar, clue, found) }
+  claim every at in 0..=until {
+    if allows(calendar, clue, at) { result is some(found) and at <= found }
+  }
+
+  if allows(calendar, clue, until) { return until }
+  if clue.fact is :dated(span) {
+    at = calendar.last_until(span.last)
+    return if at < until and allows(calendar, clue, at) { at } else { none }
+  }
+
+  for at in reverse 0..until {
+    if allows(calendar, clue, at) { return at }
+  }
+
+  none
+}
+
+// Whether a count that has settled the clues from `start` up to `end` takes the one before them
+// next, or the one after. The sides take turns while both have clues left.
+fn spreads_back(start: Int, end: Int, clue_count: Int) -> Bool {
+  start > 0 and (end == clue_count or (end - start) % 2 == 1)
+}
+
 // Returns the earliest position of each clue's puzzle, or none if the clues can't all be true.
 fn count_forward(calendar: Calendar, clues: [Clue]) -> List<Int>? {
   proved require in_order(clues)
@@ -48,43 +132,53 @@ fn count_forward(calendar: Calendar, clues: [Clue]) -> List<Int>? {
     if fits(calendar, clues, truth) { result is some(found) and none_later(found, truth) }
   }
 
-  var earliest = List.filled(clues.size, 0), i = 0
-  while i < clues.size {
-    invariant 0 <= i <= clues.size and earliest.size == clues.size
+  var earliest = List.filled(clues.size, 0), start = 0, end = 1
+  if clues.is_empty() { return earliest }
+
+  earliest[0] = try first_allowed(calendar, clues[0], 0)
+  while end - start < clues.size {
+    invariant start < end and fits_between(calendar, clues, earliest, start, end)
     invariant every at in earliest { at >= 0 }
-    invariant fits_between(calendar, clues, earliest, 0, i)
     invariant every truth: List<Int> {
       if fits(calendar, clues, truth) { none_later(earliest, truth) }
     }
 
-    invariant every at in earliest { at <= calendar.issues.size }
-    decreases (earliest.sum(at => calendar.issues.size - at), clues.size - i)
+    decreases (earliest.sum(at => max(calendar.issues.size - at, 0)), clues.size - (end - start))
 
-    clue = clues[i]
-    if i > 0 {
-      earliest[i] = max(earliest[i], earliest[i - 1] + clue.number - clues[i - 1].number)
-    }
-
-    at = earliest[i]
-    if at >= calendar.issues.size { return none }
-
-    if not allows(calendar, clue, at) {
-      :dated(span) = clue.fact else {
-        earliest[i] += 1
-        continue
+    if spreads_back(start, end, clues.size) {
+      (clue, next) = (clues[start - 1], clues[start])
+      from = first_in_reach(calendar, clue, earliest[start - 1], next, earliest[start])
+      prove every truth: List<Int> {
+        if fits(calendar, clues, truth) { from <= truth[start - 1] }
       }
 
-      earliest[i] = calendar.first_from(span.first)
-      if earliest[i] <= at { return none }
-    } else if i > 0 and too_far(calendar, clues[i - 1], earliest[i - 1], clue, at) {
-      // The move is usually short, so this only searches as far as the clue could go.
-      from = earliest[i - 1] + 1
-      room = at - (clue.number - clues[i - 1].number) - from
-      earliest[i - 1] =
-        from + room.partition_point(step => too_far(calendar, clues[i - 1], from + step, clue, at))
-      i -= 1
+      earliest[start - 1] = try first_allowed(calendar, clue, from)
+      pushed = earliest[start - 1] + next.number - clue.number
+      if pushed > earliest[start] {
+        earliest[start] = pushed
+        end = start
+      }
+
+      start -= 1
     } else {
-      i += 1
+      (previous, clue) = (clues[end - 1], clues[end])
+      from = max(earliest[end], earliest[end - 1] + clue.number - previous.number)
+      prove every truth: List<Int> {
+        if fits(calendar, clues, truth) { from <= truth[end] }
+      }
+
+      earliest[end] = try first_allowed(calendar, clue, from)
+      pulled = first_in_reach(calendar, previous, earliest[end - 1], clue, earliest[end])
+      prove every truth: List<Int> {
+        if fits(calendar, clues, truth) { pulled <= truth[end - 1] }
+      }
+
+      if pulled > earliest[end - 1] {
+        earliest[end - 1] = pulled
+        start = end
+      }
+
+      end += 1
     }
   }
 
@@ -92,19 +186,37 @@ fn count_forward(calendar: Calendar, clues: [Clue]) -> List<Int>? {
 }
 
 // Whether the clues can all be true. This only has to count one way.
-pub fn is_consistent(calendar: Calendar, clues: [Clue]) -> Bool {
+pub fn agree(calendar: Calendar, clues: [Clue]) -> Bool {
   proved require in_order(clues)
+
   claim result == can_all_be_true(calendar, clues)
 
-  found = count_forward(calendar, clues)
-  prove if found is some(positions) {
-    explains(calendar, history_of(calendar, clues, positions), clues)
+  // Most clues only say that a puzzle appeared. Between two other clues, that's counted anyway.
+  var telling = List<Clue>()
+  for i, clue in clues {
+    invariant in_order(telling)
+    invariant every kept in telling { clues[..i].has(kept) }
+    invariant every at in 0..i {
+      telling.has(clues[at]) or (clues[at].fact is :appeared and 0 < at < clues.size - 1)
+    }
+
+    is_implied = clue.fact is :appeared and 0 < i < clues.size - 1
+    if not is_implied { telling.push(clue) }
   }
 
   prove every history: History {
-    if explains(calendar, history, clues) { found is not none }
+    explains(calendar, history, telling) == explains(calendar, history, clues)
+  }
+
+  found = count_forward(calendar, telling)
+  prove if found is some(positions) {
+    explains(calendar, history_of(calendar, telling, positions), telling)
+  }
+
+  prove every history: History {
+    if explains(calendar, history, telling) { found is not none }
   } by {
-    prove fits(calendar, clues, positions_in(calendar, history, clues))
+    prove fits(calendar, telling, positions_in(calendar, history, telling))
   }
 
   found is not none
@@ -119,41 +231,52 @@ fn count_backward(calendar: Calendar, clues: [Clue]) -> List<Int>? {
   }
 
   size = calendar.issues.size
-  var latest = List.filled(clues.size, size - 1), i = clues.size - 1
-  while i >= 0 {
-    invariant fits_between(calendar, clues, latest, i + 1, clues.size)
+  var latest = List.filled(clues.size, size - 1), start = clues.size - 1, end = clues.size
+  if clues.is_empty() { return latest }
+
+  latest[start] = try last_allowed(calendar, clues[start], size - 1)
+  while end - start < clues.size {
+    invariant start < end and fits_between(calendar, clues, latest, start, end)
     invariant every truth: List<Int> {
       if fits(calendar, clues, truth) { none_later(truth, latest) }
     }
 
-    invariant every at in latest { at >= -1 }
-    decreases (latest.sum(at => at + 1), i + 1)
+    decreases (latest.sum(at => max(at + 1, 0)), clues.size - (end - start))
 
-    clue = clues[i]
-    has_next = i + 1 < clues.size
-    if has_next {
-      latest[i] = min(latest[i], latest[i + 1] - (clues[i + 1].number - clue.number))
-    }
-
-    at = latest[i]
-    if at < 0 { return none }
-
-    if not allows(calendar, clue, at) {
-      :dated(span) = clue.fact else {
-        latest[i] -= 1
-        continue
+    if spreads_back(start, end, clues.size) {
+      (clue, next) = (clues[start - 1], clues[start])
+      until = min(latest[start - 1], latest[start] - (next.number - clue.number))
+      prove every truth: List<Int> {
+        if fits(calendar, clues, truth) { truth[start - 1] <= until }
       }
 
-      latest[i] = calendar.last_until(span.last)
-      if latest[i] >= at { return none }
-    } else if has_next and too_far(calendar, clue, at, clues[i + 1], latest[i + 1]) {
-      to = latest[i + 1] - 1
-      room = to - (clues[i + 1].number - clue.number) - at
-      latest[i + 1] =
-        to - room.partition_point(step => too_far(calendar, clue, at, clues[i + 1], to - step))
-      i += 1
+      latest[start - 1] = try last_allowed(calendar, clue, until)
+      pulled = last_in_reach(calendar, clue, latest[start - 1], next, latest[start])
+      prove every truth: List<Int> {
+        if fits(calendar, clues, truth) { truth[start] <= pulled }
+      }
+
+      if pulled < latest[start] {
+        latest[start] = pulled
+        end = start
+      }
+
+      start -= 1
     } else {
-      i -= 1
+      (previous, clue) = (clues[end - 1], clues[end])
+      until = last_in_reach(calendar, previous, latest[end - 1], clue, latest[end])
+      prove every truth: List<Int> {
+        if fits(calendar, clues, truth) { truth[end] <= until }
+      }
+
+      latest[end] = try last_allowed(calendar, clue, until)
+      pushed = latest[end] - (clue.number - previous.number)
+      if pushed < latest[end - 1] {
+        latest[end - 1] = pushed
+        start = end
+      }
+
+      end += 1
     }
   }
 
@@ -219,6 +342,15 @@ pub fn narrow(calendar: Calendar, clues: [Clue]) -> List<Span>? {
   } by {
     prove fits(calendar, clues, positions_in(calendar, history, clues))
   }
+
+  prove every truth: List<Int> {
+    if fits(calendar, clues, truth) { can_all_be_true(calendar, clues) }
+  } by {
+    prove explains(calendar, history_of(calendar, clues, truth), clues)
+  }
+
+  // This is far quicker than the full count to find a conflict between hints that are far apart.
+  if not agree(calendar, clues) { return none }
 
   earliest = try count_forward(calendar, clues)
   latest = try count_backward(calendar, clues)
