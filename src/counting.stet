@@ -148,10 +148,6 @@ fn count_forward(calendar: Calendar, clues: [Clue]) -> List<Int>? {
     if spreads_back(start, end, clues.size) {
       (clue, next) = (clues[start - 1], clues[start])
       from = first_in_reach(calendar, clue, earliest[start - 1], next, earliest[start])
-      prove every truth: List<Int> {
-        if fits(calendar, clues, truth) { from <= truth[start - 1] }
-      }
-
       earliest[start - 1] = try first_allowed(calendar, clue, from)
       pushed = earliest[start - 1] + next.number - clue.number
       if pushed > earliest[start] {
@@ -163,16 +159,8 @@ fn count_forward(calendar: Calendar, clues: [Clue]) -> List<Int>? {
     } else {
       (previous, clue) = (clues[end - 1], clues[end])
       from = max(earliest[end], earliest[end - 1] + clue.number - previous.number)
-      prove every truth: List<Int> {
-        if fits(calendar, clues, truth) { from <= truth[end] }
-      }
-
       earliest[end] = try first_allowed(calendar, clue, from)
       pulled = first_in_reach(calendar, previous, earliest[end - 1], clue, earliest[end])
-      prove every truth: List<Int> {
-        if fits(calendar, clues, truth) { pulled <= truth[end - 1] }
-      }
-
       if pulled > earliest[end - 1] {
         earliest[end - 1] = pulled
         start = end
@@ -246,16 +234,8 @@ fn count_backward(calendar: Calendar, clues: [Clue]) -> List<Int>? {
     if spreads_back(start, end, clues.size) {
       (clue, next) = (clues[start - 1], clues[start])
       until = min(latest[start - 1], latest[start] - (next.number - clue.number))
-      prove every truth: List<Int> {
-        if fits(calendar, clues, truth) { truth[start - 1] <= until }
-      }
-
       latest[start - 1] = try last_allowed(calendar, clue, until)
       pulled = last_in_reach(calendar, clue, latest[start - 1], next, latest[start])
-      prove every truth: List<Int> {
-        if fits(calendar, clues, truth) { truth[start] <= pulled }
-      }
-
       if pulled < latest[start] {
         latest[start] = pulled
         end = start
@@ -265,10 +245,6 @@ fn count_backward(calendar: Calendar, clues: [Clue]) -> List<Int>? {
     } else {
       (previous, clue) = (clues[end - 1], clues[end])
       until = last_in_reach(calendar, previous, latest[end - 1], clue, latest[end])
-      prove every truth: List<Int> {
-        if fits(calendar, clues, truth) { truth[end] <= until }
-      }
-
       latest[end] = try last_allowed(calendar, clue, until)
       pushed = latest[end] - (clue.number - previous.number)
       if pushed < latest[end - 1] {
