@@ -87,8 +87,9 @@ None.
 - Links aren't followed or moved, and hidden folders aren't searched.
 - A folder of a paper or a year is removed when its last scan moves on. The folders that the scans
   first came from are always kept. The preview doesn't list the folders that will go.
-- `lookups` changes nothing, has the preview's mistakes and exit codes, and takes only seconds on
-  30,000 notes. Its blocks go run by run, as papers.txt lists them.
+- `lookups` changes nothing, and has the preview's mistakes and exit codes. It takes only seconds on
+  30,000 notes, except with the far-apart hints that README.md warns of. Its blocks go run by run,
+  as papers.txt lists them.
 - A scan is open if it has a range of several days and a place in the count, even if its file is
   missing. A lone solution goes by its day's puzzle, and two scans of one puzzle count as two.
 - Open scans share a stretch unless a puzzle between them is exact and is mentioned by the run's

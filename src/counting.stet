@@ -135,6 +135,7 @@ fn count_forward(calendar: Calendar, clues: [Clue]) -> List<Int>? {
   var earliest = List.filled(clues.size, 0), start = 0, end = 1
   if clues.is_empty() { return earliest }
 
+  // The clues from `start` up to `end` are settled. One that moves its neighbor unsettles the rest.
   earliest[0] = try first_allowed(calendar, clues[0], 0)
   while end - start < clues.size {
     invariant start < end and fits_between(calendar, clues, earliest, start, end)
