@@ -65,14 +65,14 @@ pub type Collection {
   }
   claim notes.are_rightly_unplaced(@runs, @notes)
 
-  // Rule 12: a scan with a printed date never gets another day, or a range.
-  claim every scan in @plan.scans { keeps_printed_day(@runs, @conflicts, scan) }
-
-  // Rule 15: no scan is dated or moved while a date or a weekday in its own row goes uncounted.
+  // Rule 8: no scan is dated or moved while a date or a weekday in its own row goes uncounted.
   claim every scan in @plan.scans {
     is_counted_in_full(@conflicts, scan.note)
       or (scan.dates is none and scan.action is not :move(_, _))
   }
+
+  // Rule 11: a scan with a printed date never gets another day, or a range.
+  claim every scan in @plan.scans { keeps_printed_day(@runs, @conflicts, scan) }
 
 spec fn have_their_ranges(
   details: Run,
