@@ -4,27 +4,33 @@ import server/scenarios {
   write_file,
 }
 
-const header = "file,paper,number,date,weekday,solution,solution_day\n"
+const header = "file,paper,run,number,date,weekday,solution,solution_day\n"
+
+// An open calendar may have had breaks that it doesn't list.
+const open_echo = "paper Echo\ndays mon-sat 1930\n"
+const complete_echo = open_echo + "complete 1930\n"
+const echo_and_globe = open_echo + "paper Globe\ndays mon-sat 1930\n"
+const echo_and_sunday_post = open_echo + "paper Post\ndays sun 1930\ncomplete 1930\n"
 
 // There's one publishing day to spare between the two examples.
 const usual_notes = """
-  a.jpg,Echo,10,1930-03-06
-  box/b.jpg,Echo,12
-  ,Echo,15,1930-03-13
+  a.jpg,Echo,,10,1930-03-06
+  box/b.jpg,Echo,,12
+  ,Echo,,15,1930-03-13
   """
 
 // The scans hold their own first names, so that a test can tell them apart wherever they go.
-fn with_collection(rows: Str, scans: [Text], scene: fn()) {
+fn with_collection(papers_text: Str, notes_text: Str, scans: [Text], scene: fn()) {
   scenarios.run(main, autostart: false, () => {
-    write_file("c/papers.txt", "paper Echo\ndays mon-sat 1930\n")
-    write_file("c/notes.csv", header + rows)
+    write_file("c/papers.txt", papers_text)
+    write_file("c/notes.csv", notes_text)
     for scan in scans { write_file("c/{scan}", scan) }
     scene()
   })
 }
 
 fn with_usual_collection(scene: fn()) {
-  with_collection(usual_notes, ["a.jpg", "box/b.jpg"], scene)
+  with_collection(open_echo, header + usual_notes, ["a.jpg", "box/b.jpg"], scene)
 }
 
 const usual_preview = """
@@ -45,11 +51,11 @@ test "a preview shows the folders, and moves nothing" with scenarios {
 
 test "conflicts are named, and so is each scan that isn't moved" with scenarios {
   rows = """
-    a.jpg,Echo,10,1930-03-06
-    b.jpg,Echo,12
-    ,Echo,15,1930-03-10
-    c.jpg,Echo,20,1930-03-24,,,yesterday
-    gone.jpg,Echo,30
+    a.jpg,Echo,,10,1930-03-06
+    b.jpg,Echo,,12
+    ,Echo,,15,1930-03-10
+    c.jpg,Echo,,20,1930-03-24,,,yesterday
+    gone.jpg,Echo,,30
     """
   stdout = """
     Conflict in Echo from No 10 to No 15. By its calendar, these can't all be right:
@@ -72,13 +78,13 @@ test "conflicts are named, and so is each scan that isn't moved" with scenarios 
     0 to rename, 0 already filed, 4 not moved.
 
     """
-  with_collection(rows, ["a.jpg", "b.jpg", "c.jpg", "odd\u{1b}[2J.jpg"], () => {
+  with_collection(open_echo, header + rows, ["a.jpg", "b.jpg", "c.jpg", "odd\u{1b}[2J.jpg"], () => {
     expect run_command("preview c") == CommandResult { exit_code: 1, stdout }
   })
 }
 
 test "an example that contradicts several others is named once, ahead of them" with scenarios {
-  rows = ",Echo,10,1930-03-06\n,Echo,15,1930-03-13\n,Echo,20,1930-01-20\n,Echo,30,1930-04-01"
+  rows = ",Echo,,10,1930-03-06\n,Echo,,15,1930-03-13\n,Echo,,20,1930-01-20\n,Echo,,30,1930-04-01"
   stdout = """
     Conflict in Echo from No 10 to No 20. By its calendar, the first of these contradicts each of the others:
       notes.csv line 4: No 20 is dated 1930-01-20
@@ -88,13 +94,13 @@ test "an example that contradicts several others is named once, ahead of them" w
     0 to rename, 0 already filed, 0 not moved.
 
     """
-  with_collection(rows, [], () => {
+  with_collection(open_echo, header + rows, [], () => {
     expect run_command("preview c") == CommandResult { exit_code: 1, stdout }
   })
 }
 
 test "bad input exits with 2" with scenarios {
-  with_collection("a.jpg,Echo,ten\nb.jpg,Echo,1,,noday", [], () => {
+  with_collection(open_echo, header + "a.jpg,Echo,,ten\nb.jpg,Echo,,1,,noday", [], () => {
     stderr = """
       clipfile: notes.csv line 2: expected a puzzle's number, but found "ten"
       clipfile: notes.csv line 3: expected a weekday, but found "noday"
@@ -125,7 +131,7 @@ test "rename does what the preview showed, and has nothing to do the second time
 test "new evidence files a scan again" with scenarios {
   with_usual_collection(() => {
     expect run_command("rename c").exit_code == 0
-    write_file("c/notes.csv", header + usual_notes + "\n,Echo,13,,mon")
+    write_file("c/notes.csv", header + usual_notes + "\n,Echo,,13,,mon")
     expect run_command("rename c").exit_code == 0
     expect read_file("c/Echo/1930/1930-03-08 No 12 [box~b].jpg") == "box/b.jpg"
     expect read_file(filed_b) is none
@@ -133,8 +139,9 @@ test "new evidence files a scan again" with scenarios {
 }
 
 test "the clippings between conflicting examples stay, and the others are filed" with scenarios {
-  rows = "a.jpg,Echo,10,1930-03-06\nb.jpg,Echo,12\n,Echo,15,1930-03-10\nc.jpg,Echo,40,1930-05-01"
-  with_collection(rows, ["a.jpg", "b.jpg", "c.jpg"], () => {
+  rows =
+    "a.jpg,Echo,,10,1930-03-06\nb.jpg,Echo,,12\n,Echo,,15,1930-03-10\nc.jpg,Echo,,40,1930-05-01"
+  with_collection(open_echo, header + rows, ["a.jpg", "b.jpg", "c.jpg"], () => {
     expect run_command("rename c").exit_code == 1
     expect read_file("c/a.jpg") == "a.jpg" and read_file("c/b.jpg") == "b.jpg"
     expect read_file("c/Echo/1930/1930-05-01 No 40 [c].jpg") == "c.jpg"
@@ -154,7 +161,7 @@ test "a scan that can't be moved is reported, and doesn't stop the rest" with sc
   with_usual_collection(() => {
     main_host().edit_disk(disk => disk.mount("c/box"))
     write_file("c/box/b.jpg", "box/b.jpg")
-    write_file("c/notes.csv", header + "box/b.jpg,Echo,12\na.jpg,Echo,10,1930-03-06")
+    write_file("c/notes.csv", header + "box/b.jpg,Echo,,12\na.jpg,Echo,,10,1930-03-06")
     outcome = run_command("rename c")
     expect outcome.exit_code == 3
     expect outcome.stderr.starts_with("clipfile: couldn't rename box/b.jpg: ")
@@ -203,8 +210,8 @@ test "two commands at once act as if one ran after the other" with scenarios {
 }
 
 test "puzzles are linked to their solutions, wherever those are" with scenarios {
-  rows = "a.jpg,Echo,10,1930-03-06\nb.jpg,Echo,,,,10,yesterday\nc.jpg,Echo\ngone.jpg,Echo,,,,10"
-  with_collection(rows, ["a.jpg", "b.jpg", "c.jpg"], () => {
+  rows = "a.jpg,Echo,,10,1930-03-06\nb.jpg,Echo,,,,,10,yesterday\nc.jpg,Echo\ngone.jpg,Echo,,,,,10"
+  with_collection(open_echo, header + rows, ["a.jpg", "b.jpg", "c.jpg"], () => {
     expect run_command("index c").stdout.lines()[1]
       == "a.jpg,Echo,,10,1930-03-06,1930-03-06,a.jpg,b.jpg"
     expect run_command("rename c").stdout.starts_with("""
@@ -229,12 +236,12 @@ test "puzzles are linked to their solutions, wherever those are" with scenarios 
 
 test "each kind of conflict is shown with its clues, under its own paper" with scenarios {
   rows = """
-    ,Echo,10,1930-03-13
-    ,Echo,13,,tue
-    ,Echo,15,1930-03-19
-    ,Globe,10,1930-03-09
-    ,Globe,20,1930-12-31
-    ,Globe,21
+    ,Echo,,10,1930-03-13
+    ,Echo,,13,,tue
+    ,Echo,,15,1930-03-19
+    ,Globe,,10,1930-03-09
+    ,Globe,,20,1930-12-31
+    ,Globe,,21
     """
   stdout = """
     Conflict in Echo from No 10 to No 15. By its calendar, these can't all be right:
@@ -252,17 +259,18 @@ test "each kind of conflict is shown with its clues, under its own paper" with s
     0 to rename, 0 already filed, 0 not moved.
 
     """
-  with_collection(rows, [], () => {
-    write_file("c/papers.txt", two_papers)
+  with_collection(echo_and_globe, header + rows, [], () => {
     expect run_command("preview c") == CommandResult { exit_code: 1, stdout }
   })
 }
 
-const two_papers = "paper Echo\ndays mon-sat 1930\npaper Globe\ndays mon-sat 1930\n"
-
 test "the index only links a puzzle to a solution from its own paper" with scenarios {
-  rows =
-    "a,Echo,10,1930-03-06\nb,Globe,11,1930-03-07,,10\nc,Globe,10,1930-03-06\nd,Echo,,1930-03-07,,10"
+  rows = """
+    a,Echo,,10,1930-03-06
+    b,Globe,,11,1930-03-07,,10
+    c,Globe,,10,1930-03-06
+    d,Echo,,,1930-03-07,,10
+    """
   stdout = """
     file,paper,run,number,earliest,latest,now_at,solution_at
     a,Echo,,10,1930-03-06,1930-03-06,a,d
@@ -271,8 +279,7 @@ test "the index only links a puzzle to a solution from its own paper" with scena
     d,Echo,,,1930-03-07,1930-03-07,d,
 
     """
-  with_collection(rows, ["a", "b", "c", "d"], () => {
-    write_file("c/papers.txt", two_papers)
+  with_collection(echo_and_globe, header + rows, ["a", "b", "c", "d"], () => {
     expect run_command("index c") == CommandResult { stdout }
   })
 }
@@ -322,7 +329,7 @@ fn notes_on(rows: [Row]) -> Text {
     if row.is_left_out { continue }
     date = if row.day is some(day) { "1930-03-{day.zero_pad(2)}" } else { "" }
     text.add(
-      "{awkward_names[at]},{if row.is_globe { "Globe" } else { "Echo" }},{row.number},{date}\n"
+      "{awkward_names[at]},{if row.is_globe { "Globe" } else { "Echo" }},,{row.number},{date}\n"
     )
   }
 
@@ -331,8 +338,7 @@ fn notes_on(rows: [Row]) -> Text {
 
 test "as the notes change, each rename does just what its preview showed" (rounds: [[Row; 6]; 3])
     with scenarios {
-  with_collection("", awkward_names, () => {
-    write_file("c/papers.txt", two_papers)
+  with_collection(echo_and_globe, header, awkward_names, () => {
     for rows in rounds {
       write_file("c/notes.csv", notes_on(rows))
       before = files_on_disk()
@@ -358,8 +364,7 @@ test "ditto marks don't hide a conflicting example" with scenarios {
     ,Echo,13,1930-03-13,"
     a.jpg,Echo,11
     """
-  with_collection("", ["a.jpg"], () => {
-    write_file("c/notes.csv", rows)
+  with_collection(open_echo, rows, ["a.jpg"], () => {
     stderr = "clipfile: notes.csv line 3: a quote takes in another row; is it a ditto mark?\n"
     expect run_command("rename c") == CommandResult { exit_code: 2, stderr }
     expect read_file("c/a.jpg") == "a.jpg"
@@ -368,15 +373,15 @@ test "ditto marks don't hide a conflicting example" with scenarios {
 
 // No 10 was a Saturday's prize puzzle, whose solution came a week later.
 test "a solution isn't dated by its lag when another note shows it elsewhere" with scenarios {
-  rows = ",Echo,10,1930-03-08\na.jpg,Echo,16,1930-03-15,,10\nb.jpg,Echo,,,,10"
-  with_collection(rows, ["a.jpg", "b.jpg"], () => {
+  rows = ",Echo,,10,1930-03-08\na.jpg,Echo,,16,1930-03-15,,10\nb.jpg,Echo,,,,,10"
+  with_collection(open_echo, header + rows, ["a.jpg", "b.jpg"], () => {
     stderr = """
       clipfile: notes.csv line 4: line 3 has this solution with No. 16, against solution-lag, so this row needs a number
 
       """
     expect run_command("rename c") == CommandResult { exit_code: 2, stderr }
 
-    write_file("c/notes.csv", header + rows.replace("b.jpg,Echo,", "b.jpg,Echo,16"))
+    write_file("c/notes.csv", header + rows.replace("b.jpg,Echo,,", "b.jpg,Echo,,16"))
     expect run_command("rename c").exit_code == 0
     expect read_file("c/Echo/1930/1930-03-15 No 16 with solution 10 [b].jpg") == "b.jpg"
   })
@@ -390,10 +395,10 @@ fn has_folder(path: Str) -> Bool {
 
 test "a folder that scans first came from is kept, even if they were filed in it" with scenarios {
   (file, has_year) = each(("Echo/1930/a.jpg", true), ("Echo/a.jpg", false))
-  with_collection("{file},Echo,10,1930-03-06", [file], () => {
+  with_collection(open_echo, header + "{file},Echo,,10,1930-03-06", [file], () => {
     expect run_command("rename c").exit_code == 0
-    write_file("c/papers.txt", two_papers)
-    write_file("c/notes.csv", header + "{file},Globe,10,1930-03-06")
+    write_file("c/papers.txt", echo_and_globe)
+    write_file("c/notes.csv", header + "{file},Globe,,10,1930-03-06")
     expect run_command("rename c").exit_code == 0
     expect has_folder("Echo") and has_folder("Echo/1930") == has_year
   })
@@ -401,7 +406,7 @@ test "a folder that scans first came from is kept, even if they were filed in it
 
 test "a file in a folder that only starts with a year isn't taken for a scan" with scenarios {
   stray = "Letters/1930 loose/1930-03-01 [1].jpg"
-  with_collection("1.jpg,Echo,10,1930-03-06", [stray], () => {
+  with_collection(open_echo, header + "1.jpg,Echo,,10,1930-03-06", [stray], () => {
     stdout = """
       Not moved:
         1.jpg: it isn't in the folder
@@ -420,7 +425,7 @@ test "a file in a folder that only starts with a year isn't taken for a scan" wi
 
 // Most disks on macOS and Windows ignore case.
 test "a paper's folder may be there already, in another case" with scenarios {
-  with_collection("echo/a.jpg,Echo,10,1930-03-06", ["echo/a.jpg"], () => {
+  with_collection(open_echo, header + "echo/a.jpg,Echo,,10,1930-03-06", ["echo/a.jpg"], () => {
     main_host().edit_disk(disk => { disk.ignores_case = true })
     expect run_command("rename c").exit_code == 0
     stdout = """
@@ -451,12 +456,12 @@ test "however names are spelled, on any disk, a rename does what it shows and is
   rounds: [Round; 3],
 ) with scenarios {
   file = if own_folder is some(spelling) { "{spelled(spelling)}/a.jpg" } else { "a.jpg" }
-  with_collection("", [file], () => {
+  with_collection(open_echo, header, [file], () => {
     main_host().edit_disk(disk => { disk.ignores_case = ignores_case })
     for round in rounds {
       names = "paper {spelled(round.paper)}\nrun {spelled(round.run)}"
       write_file("c/papers.txt", "{names}\ndays mon-sun 1930")
-      write_file("c/notes.csv", header + "{file},Echo,10,1930-03-{round.day.zero_pad(2)}")
+      write_file("c/notes.csv", header + "{file},Echo,,10,1930-03-{round.day.zero_pad(2)}")
       before = files_on_disk()
       outcome = run_command("rename c")
       expect outcome.exit_code == 0
@@ -468,24 +473,13 @@ test "however names are spelled, on any disk, a rename does what it shows and is
   })
 }
 
-const complete_echo = "paper Echo\ndays mon-sat 1930\ncomplete 1930\n"
-
-fn with_files(papers_text: Str, notes_text: Str, scans: [Text], scene: fn()) {
-  with_collection("", scans, () => {
-    write_file("c/papers.txt", papers_text)
-    write_file("c/notes.csv", notes_text)
-    scene()
-  })
-}
-
 test "a lone solution stays put until solution-lag agrees with the notes" with scenarios {
   rows = """
-    file,paper,number,date,solution
-    ,Echo,10,1930-03-03,
-    a.jpg,Echo,12,,10
-    b.jpg,Echo,13,,11
-    c.jpg,Echo,,,20
-    d.jpg,Echo,20,,
+    ,Echo,,10,1930-03-03,,,
+    a.jpg,Echo,,12,,,10,
+    b.jpg,Echo,,13,,,11,
+    c.jpg,Echo,,,,,20,
+    d.jpg,Echo,,20,,,,
     """
   held = """
     Echo/1930/
@@ -511,7 +505,8 @@ test "a lone solution stays put until solution-lag agrees with the notes" with s
     4 to rename, 0 already filed, 0 not moved.
 
     """
-  with_files(complete_echo + "solution-lag 2", rows, ["a.jpg", "b.jpg", "c.jpg", "d.jpg"], () => {
+  scans: List<Text> = ["a.jpg", "b.jpg", "c.jpg", "d.jpg"]
+  with_collection(complete_echo + "solution-lag 2", header + rows, scans, () => {
     expect run_command("preview c") == CommandResult { stdout: placed }
 
     write_file("c/papers.txt", complete_echo)
@@ -521,16 +516,14 @@ test "a lone solution stays put until solution-lag agrees with the notes" with s
 }
 
 test "an odd lag holds a dated solution, but not yesterday's or another run's" with scenarios {
-  calendars = "paper Echo\ndays mon-sat 1930\npaper Post\ndays sun 1930\ncomplete 1930\n"
   rows = """
-    file,paper,number,date,solution,solution_day
-    ,Echo,10,1930-03-03,,
-    b.jpg,Echo,12,,,
-    c.jpg,Echo,,1930-03-06,12,
-    y.jpg,Echo,,,18,yesterday
-    a.jpg,Echo,21,1930-03-17,15,
-    ,Post,40,1930-10-05,,
-    p.jpg,Post,,,40,
+    ,Echo,,10,1930-03-03,,,
+    b.jpg,Echo,,12,,,,
+    c.jpg,Echo,,,1930-03-06,,12,
+    y.jpg,Echo,,,,,18,yesterday
+    a.jpg,Echo,,21,1930-03-17,,15,
+    ,Post,,40,1930-10-05,,,
+    p.jpg,Post,,,,,40,
     """
   stdout = """
     file,paper,run,number,earliest,latest,now_at,solution_at
@@ -541,30 +534,31 @@ test "an odd lag holds a dated solution, but not yesterday's or another run's" w
     p.jpg,Post,,,1930-10-12,1930-10-12,p.jpg,
 
     """
-  with_files(calendars, rows, ["a.jpg", "b.jpg", "c.jpg", "y.jpg", "p.jpg"], () => {
+  scans: List<Text> = ["a.jpg", "b.jpg", "c.jpg", "y.jpg", "p.jpg"]
+  with_collection(echo_and_sunday_post, header + rows, scans, () => {
     expect run_command("index c") == CommandResult { exit_code: 1, stdout }
   })
 }
 
 test "an example that the lag can't place is a mistake" with scenarios {
-  rows = "file,paper,number,date,solution\n,Echo,,1930-03-17,20\na.jpg,Echo,12,,10\n"
+  rows = ",Echo,,,1930-03-17,,20,\na.jpg,Echo,,12,,,10,\n"
   stderr = """
     clipfile: notes.csv line 2: solution-lag can't place it, since notes.csv line 3 has solution 10 with No 12
 
     """
-  with_files(complete_echo, rows, ["a.jpg"], () => {
+  with_collection(complete_echo, header + rows, ["a.jpg"], () => {
     expect run_command("rename c") == CommandResult { exit_code: 2, stderr }
   })
 }
 
 // No 1 carries the last solution of the run before, and could have appeared on the 3rd or the 4th.
 test "No 1 isn't dated by a No 0 that never was" with scenarios {
-  rows = "file,paper,number,date,solution\na.jpg,Echo,1,,previous\n,Echo,3,1930-03-06,\n"
-  with_files("paper Echo\ndays mon-sat 1930-03-03..1930\n", rows, ["a.jpg"], () => {
+  rows = "a.jpg,Echo,,1,,,previous,\n,Echo,,3,1930-03-06,,,\n"
+  with_collection("paper Echo\ndays mon-sat 1930-03-03..1930\n", header + rows, ["a.jpg"], () => {
     stderr = "clipfile: notes.csv line 2: No. 1 has no previous puzzle\n"
     expect run_command("preview c") == CommandResult { exit_code: 2, stderr }
 
-    write_file("c/notes.csv", rows.replace("previous", ""))
+    write_file("c/notes.csv", header + rows.replace("previous", ""))
     expect run_command("preview c").stdout.contains("1930-03-03 to 1930-03-04 No 1 [a].jpg")
   })
 }
@@ -577,7 +571,7 @@ test "ditto marks don't hide an example whose paper is misspelled" with scenario
     a.jpg,Echo,11,,
     ,Echo,13,1930-03-06,
     """
-  with_files("paper Echo\ndays mon-sat 1930\n", rows, ["a.jpg"], () => {
+  with_collection(open_echo, rows, ["a.jpg"], () => {
     stderr = "clipfile: notes.csv line 2: a quote takes in another row; is it a ditto mark?\n"
     expect run_command("preview c") == CommandResult { exit_code: 2, stderr }
   })
@@ -597,7 +591,7 @@ test "a spreadsheet's empty columns are passed over, unless a row uses one" with
     1 to rename, 0 already filed, 0 not moved.
 
     """
-  with_files(complete_echo, rows, ["a.jpg"], () => {
+  with_collection(complete_echo, rows, ["a.jpg"], () => {
     expect run_command("preview c") == CommandResult { stdout }
 
     strayed = "file,paper,number,date,,\n,Echo,10,1930-03-03,,\na.jpg,Echo,11,,1930-03-05,\n"
@@ -606,9 +600,6 @@ test "a spreadsheet's empty columns are passed over, unless a row uses one" with
     expect run_command("preview c") == CommandResult { exit_code: 2, stderr }
   })
 }
-
-const open_echo = "paper Echo\ndays mon-sat 1930\n"
-const run_header = "file,paper,run,number,date,weekday,solution,solution_day\n"
 
 test "a lookup that's noted leads to the next one" with scenarios {
   rows = """
@@ -636,17 +627,13 @@ test "a lookup that's noted leads to the next one" with scenarios {
     Lookups: 1. Open scans: 2. Runs with a conflict: 0.
 
     """
-  with_files(
-    open_echo,
-    run_header + rows,
-    ["a.jpg", "b.jpg", "c.jpg", "d.jpg", "e.jpg", "f.jpg"],
-    () => {
-      expect run_command("lookups c") == CommandResult { stdout }
+  scans: List<Text> = ["a.jpg", "b.jpg", "c.jpg", "d.jpg", "e.jpg", "f.jpg"]
+  with_collection(open_echo, header + rows, scans, () => {
+    expect run_command("lookups c") == CommandResult { stdout }
 
-      write_file("c/notes.csv", run_header + rows + "\n,Echo,,14,1930-03-07,,,")
-      expect run_command("lookups c") == CommandResult { stdout: next }
-    },
-  )
+    write_file("c/notes.csv", header + rows + "\n,Echo,,14,1930-03-07,,,")
+    expect run_command("lookups c") == CommandResult { stdout: next }
+  })
 }
 
 test "lone solutions and second scans are open, and the days may have gaps" with scenarios {
@@ -668,7 +655,7 @@ test "lone solutions and second scans are open, and the days may have gaps" with
     Lookups: 1. Open scans: 4. Runs with a conflict: 0.
 
     """
-  with_files(open_echo, run_header + rows, ["a.jpg", "b.jpg", "c.jpg", "d.jpg", "e.jpg"], () => {
+  with_collection(open_echo, header + rows, ["a.jpg", "b.jpg", "c.jpg", "d.jpg", "e.jpg"], () => {
     expect run_command("lookups c") == CommandResult { stdout }
   })
 }
@@ -703,19 +690,12 @@ test "a solution's exact date parts two stretches, and many days are one line" w
     Lookups: 3. Open scans: 4. Runs with a conflict: 0.
 
     """
-  with_files(open_echo, run_header + rows, ["a.jpg", "b.jpg", "c.jpg", "d.jpg", "e.jpg"], () => {
+  with_collection(open_echo, header + rows, ["a.jpg", "b.jpg", "c.jpg", "d.jpg", "e.jpg"], () => {
     expect run_command("lookups c") == CommandResult { exit_code: 1, stdout }
   })
 }
 
 test "a conflict among hints has only its heading" with scenarios {
-  papers_text = """
-    paper Echo
-      days mon-sat 1930
-    paper Post
-      days sun 1930
-      complete 1930
-    """
   rows = """
     ,Echo,,10,1930-03-03,,,
     a.jpg,Echo,,11,,fri,,
@@ -729,7 +709,7 @@ test "a conflict among hints has only its heading" with scenarios {
     Lookups: 0. Open scans: 0. Runs with a conflict: 1.
 
     """
-  with_files(papers_text, run_header + rows, ["a.jpg", "p.jpg"], () => {
+  with_collection(echo_and_sunday_post, header + rows, ["a.jpg", "p.jpg"], () => {
     expect run_command("lookups c") == CommandResult { exit_code: 1, stdout }
   })
 }
@@ -744,7 +724,7 @@ test "with nothing to look up, there are only the totals" with scenarios {
     Lookups: 0. Open scans: 0. Runs with a conflict: 0.
 
     """
-  with_files(open_echo, run_header + rows, ["a.jpg"], () => {
+  with_collection(open_echo, header + rows, ["a.jpg"], () => {
     expect run_command("lookups c") == CommandResult { stdout }
   })
 }
@@ -765,13 +745,13 @@ test "a missing scan is open, and an unplaced solution is no evidence" with scen
     Lookups: 1. Open scans: 2. Runs with a conflict: 0.
 
     """
-  with_files(open_echo, run_header + rows, ["a.jpg", "b.jpg"], () => {
+  with_collection(open_echo, header + rows, ["a.jpg", "b.jpg"], () => {
     expect run_command("lookups c") == CommandResult { exit_code: 1, stdout }
   })
 }
 
 test "lookups has the preview's mistakes" with scenarios {
-  with_collection("a.jpg,Echo,ten\nb.jpg,Echo,1,,noday", [], () => {
+  with_collection(open_echo, header + "a.jpg,Echo,,ten\nb.jpg,Echo,,1,,noday", [], () => {
     if each(false, true) { remove_file("c/papers.txt") }
     refused = run_command("lookups c")
     expect refused.exit_code == 2 and refused == run_command("preview c")
@@ -811,7 +791,7 @@ test "a run with a conflict shows where its calendar is over, and others get loo
     Lookups: 1. Open scans: 1. Runs with a conflict: 1.
 
     """
-  with_files(papers_text, run_header + rows, ["a.jpg", "b.jpg", "c.jpg"], () => {
+  with_collection(papers_text, header + rows, ["a.jpg", "b.jpg", "c.jpg"], () => {
     expect run_command("lookups c") == CommandResult { exit_code: 1, stdout }
   })
 }
@@ -836,7 +816,7 @@ test "each two neighboring examples that can't both be right get a line" with sc
     Lookups: 0. Open scans: 0. Runs with a conflict: 1.
 
     """
-  with_files(open_echo, run_header + rows, ["a.jpg", "b.jpg"], () => {
+  with_collection(open_echo, header + rows, ["a.jpg", "b.jpg"], () => {
     expect run_command("lookups c") == CommandResult { exit_code: 1, stdout }
   })
 }
@@ -864,7 +844,7 @@ test "a printed date files its scan on a day that the calendar rules out" with s
     Done.
 
     """
-  with_files(papers_text, run_header + rows, ["a.jpg", "b.jpg", "c.jpg"], () => {
+  with_collection(papers_text, header + rows, ["a.jpg", "b.jpg", "c.jpg"], () => {
     expect run_command("rename c") == CommandResult { stdout }
     expect read_file("c/Echo/1930/1930-12-25 No 303 [b].jpg") == "b.jpg"
   })
@@ -892,7 +872,7 @@ test "a day seen on microfilm leaves the other years' breaks alone" with scenari
     d.jpg,Echo,,,1931-06-01,1931-06-01,d.jpg,
 
     """
-  with_files(papers_text, run_header + rows, ["a.jpg", "b.jpg", "c.jpg", "d.jpg"], () => {
+  with_collection(papers_text, header + rows, ["a.jpg", "b.jpg", "c.jpg", "d.jpg"], () => {
     expect run_command("index c") == CommandResult { stdout }
   })
 }
@@ -922,17 +902,12 @@ test "a printed day may be past the calendar's end, and is only its own run's" w
     j.jpg,Echo,junior,11,1931-01-01,1931-01-01,j.jpg,
 
     """
-  with_files(papers_text, run_header + rows, ["a.jpg", "b.jpg", "c.jpg", "j.jpg"], () => {
+  with_collection(papers_text, header + rows, ["a.jpg", "b.jpg", "c.jpg", "j.jpg"], () => {
     expect run_command("index c") == CommandResult { stdout }
   })
 }
 
 test "a printed day with no number is doubtful, in the lookups too" with scenarios {
-  papers_text = """
-    paper Echo
-      days mon-sat 1930
-      complete 1930
-    """
   rows = """
     ,Echo,,10,1930-03-08,,,
     x.jpg,Echo,,,1930-03-09!,,,
@@ -954,7 +929,7 @@ test "a printed day with no number is doubtful, in the lookups too" with scenari
     Lookups: 1. Open scans: 1. Runs with a conflict: 0.
 
     """
-  with_files(papers_text, run_header + rows, ["x.jpg", "a.jpg"], () => {
+  with_collection(complete_echo, header + rows, ["x.jpg", "a.jpg"], () => {
     expect run_command("preview c") == CommandResult { stdout }
     expect run_command("lookups c") == CommandResult { stdout: to_look_up }
   })
@@ -978,7 +953,7 @@ test "a printed day leaves the rest of a long break alone" with scenarios {
     b.jpg,Echo,,102,1926-05-18,1926-05-18,b.jpg,
 
     """
-  with_files(papers_text, run_header + rows, ["a.jpg", "b.jpg"], () => {
+  with_collection(papers_text, header + rows, ["a.jpg", "b.jpg"], () => {
     expect run_command("index c") == CommandResult { stdout }
   })
 }
@@ -988,7 +963,7 @@ test "a misplaced mark stops everything" with scenarios {
     ("rename c", "a.jpg,Echo,,10,1930-03-03!,,,\nb.jpg,Echo,,11,1930-03!,,,\n", 3),
     ("preview c", "a.jpg,Echo,,11,,,previous,1930-03-03!\n", 2),
   )
-  with_files(open_echo, run_header + rows, ["a.jpg", "b.jpg"], () => {
+  with_collection(open_echo, header + rows, ["a.jpg", "b.jpg"], () => {
     refused = run_command(command)
     expect refused.exit_code == 2 and refused.stdout == ""
     expect refused.stderr.starts_with("clipfile: notes.csv line {line}: ")
@@ -997,8 +972,8 @@ test "a misplaced mark stops everything" with scenarios {
 }
 
 test "a lone solution is filed by its printed date, even if the lag is wrong" with scenarios {
-  rows = ",Echo,12,1930-03-05,,10\na.jpg,Echo,,1930-03-16!,,20"
-  with_collection(rows, ["a.jpg"], () => {
+  rows = ",Echo,,12,1930-03-05,,10\na.jpg,Echo,,,1930-03-16!,,20"
+  with_collection(open_echo, header + rows, ["a.jpg"], () => {
     expect run_command("rename c").exit_code == 0
     expect read_file("c/Echo/1930/1930-03-16 solution 20 [a].jpg") == "a.jpg"
   })
@@ -1038,7 +1013,7 @@ test "in every command, a mark does what mending its own calendar by hand would"
     }
 
     hint = if clipping.says_yesterday and clipping.number is not none { "yesterday" } else { "" }
-    rows.add("{at}.jpg,{paper},{number},{date},,,{hint}\n")
+    rows.add("{at}.jpg,{paper},,{number},{date},,,{hint}\n")
     edit seen = if clipping.is_globe { in_globe } else { in_echo }
     if clipping.sighting is :printed(day) { seen.push(day) }
   }
@@ -1047,7 +1022,7 @@ test "in every command, a mark does what mending its own calendar by hand would"
   mended =
     mended_by_hand("Echo", is_complete, in_echo) + mended_by_hand("Globe", is_complete, in_globe)
   commands = ["preview c", "index c", "lookups c"]
-  with_files(unmended, rows, ["0.jpg", "1.jpg", "2.jpg", "3.jpg"], () => {
+  with_collection(unmended, rows, ["0.jpg", "1.jpg", "2.jpg", "3.jpg"], () => {
     with_marks = commands.map(command => run_command(command))
     expect with_marks.all(outcome => outcome.exit_code <= 1)
 
@@ -1059,7 +1034,7 @@ test "in every command, a mark does what mending its own calendar by hand would"
 
 // With a puzzle on the Sunday, No 14's Monday may be the 10th as well as the 17th.
 test "a marked answer only changes another lookup if it adds a day to the calendar" with scenarios {
-  rows = ",Echo,10,1930-03-06\na,Echo,13\n,Echo,14,,mon\nb,Echo,15\n,Echo,16,1930-03-20"
+  rows = ",Echo,,10,1930-03-06\na,Echo,,13\n,Echo,,14,,mon\nb,Echo,,15\n,Echo,,16,1930-03-20"
   (answer, listed) = each(
     ("1930-03-10!", "1930-03-18 Tuesday settles 1\n  1930-03-19 Wednesday settles 1"),
     ("1930-03-09!", "some day from 1930-03-11 to 1930-03-19"),
@@ -1071,7 +1046,7 @@ test "a marked answer only changes another lookup if it adds a day to the calend
     Lookups: 1. Open scans: 1. Runs with a conflict: 0.
 
     """
-  with_collection("{rows}\n,Echo,13,{answer}", ["a", "b"], () => {
+  with_collection(open_echo, header + "{rows}\n,Echo,,13,{answer}", ["a", "b"], () => {
     expect run_command("lookups c") == CommandResult { stdout }
   })
 }
@@ -1102,7 +1077,7 @@ test "a scan with Saturday's solution isn't filed on that Saturday, beside a con
     Done.
 
     """
-  with_files(complete_echo, run_header + rows, ["1.jpg", "4.jpg", "5.jpg", "6.jpg"], () => {
+  with_collection(complete_echo, header + rows, ["1.jpg", "4.jpg", "5.jpg", "6.jpg"], () => {
     expect run_command("rename c") == CommandResult { exit_code: 1, stdout }
     expect read_file("c/6.jpg") == "6.jpg"
   })
@@ -1148,7 +1123,7 @@ test "a disputed solution_day holds a printed date or a lone solution, but yeste
 
     """
   scans: List<Text> = ["a.jpg", "b.jpg", "c.jpg", "d.jpg", "e.jpg", "f.jpg"]
-  with_files(complete_echo, run_header + rows, scans, () => {
+  with_collection(complete_echo, header + rows, scans, () => {
     expect run_command("preview c") == CommandResult { exit_code: 1, stdout: previewed }
     expect run_command("index c") == CommandResult { exit_code: 1, stdout: indexed }
   })
@@ -1179,7 +1154,7 @@ test "a scan that's in a conflict keeps that reason, and a held scan's puzzle is
     1 to rename, 0 already filed, 2 not moved.
 
     """
-  with_files(open_echo, run_header + rows, ["a.jpg", "b.jpg", "c.jpg"], () => {
+  with_collection(open_echo, header + rows, ["a.jpg", "b.jpg", "c.jpg"], () => {
     expect run_command("preview c") == CommandResult { exit_code: 1, stdout }
   })
 }
@@ -1206,7 +1181,7 @@ test "a line that's below indented runs, and isn't indented itself, stops everyt
   (command, papers_text, line) = each(("rename c", level_break, 7), ("lookups c", outdented_lag, 6))
   rows = ",Echo,daily,10,1930-12-24,,,\na.jpg,Echo,daily,11,,,,\n"
   advised = "indent this line further than its `run` line, or move it above the first run"
-  with_files(papers_text, run_header + rows, ["a.jpg"], () => {
+  with_collection(papers_text, header + rows, ["a.jpg"], () => {
     stderr = "clipfile: papers.txt line {line}: {advised}\n"
     expect run_command(command) == CommandResult { exit_code: 2, stderr }
     expect read_file("c/a.jpg") == "a.jpg"
@@ -1244,7 +1219,7 @@ test "comments needn't be indented, nor the runs of another paper" with scenario
     c.jpg,Post,late,11,1930-12-26,1930-12-26,c.jpg,
 
     """
-  with_files(papers_text, run_header + rows, ["a.jpg", "b.jpg", "c.jpg"], () => {
+  with_collection(papers_text, header + rows, ["a.jpg", "b.jpg", "c.jpg"], () => {
     expect run_command("index c") == CommandResult { stdout }
   })
 }
@@ -1263,7 +1238,7 @@ test "one example dates the scans of a paper that's still going" with scenarios 
     c.jpg,Echo,,3000,1935-08-02,1935-08-02,c.jpg,
 
     """
-  with_files(papers_text, run_header + rows, ["a.jpg", "b.jpg", "c.jpg"], () => {
+  with_collection(papers_text, header + rows, ["a.jpg", "b.jpg", "c.jpg"], () => {
     expect run_command("index c") == CommandResult { stdout }
   })
 }
