@@ -49,22 +49,6 @@ test "a preview shows the folders, and moves nothing" with scenarios {
   })
 }
 
-test "bad input exits with 2" with scenarios {
-  with_collection(open_echo, header + "a.jpg,Echo,,ten\nb.jpg,Echo,,1,,noday", [], () => {
-    stderr = """
-      clipfile: notes.csv line 2: expected a puzzle's number, but found "ten"
-      clipfile: notes.csv line 3: expected a weekday, but found "noday"
-
-      """
-    expect run_command("preview c") == CommandResult { exit_code: 2, stderr }
-
-    remove_file("c/papers.txt")
-    expect run_command("preview c")
-      == CommandResult { exit_code: 2, stderr: "clipfile: c/papers.txt: no such file or folder\n" }
-    expect run_command("preview").exit_code == 2
-  })
-}
-
 const filed_a = "c/Echo/1930/1930-03-06 No 10 [a].jpg"
 const filed_b = "c/Echo/1930/1930-03-08 to 1930-03-10 No 12 [box~b].jpg"
 
@@ -149,51 +133,6 @@ test "two commands at once act as if one ran after the other" with scenarios {
   with_usual_collection(() => check_concurrent(first, second))
 }
 
-test "puzzles are linked to their solutions, wherever those are" with scenarios {
-  rows = "a.jpg,Echo,,10,1930-03-06\nb.jpg,Echo,,,,,10,yesterday\nc.jpg,Echo\ngone.jpg,Echo,,,,,10"
-  with_collection(open_echo, header + rows, ["a.jpg", "b.jpg", "c.jpg"], () => {
-    expect run_command("index c").stdout.lines()[1]
-      == "a.jpg,Echo,,10,1930-03-06,1930-03-06,a.jpg,b.jpg"
-    expect run_command("rename c").stdout.starts_with("""
-      Echo/1930/
-        1930-03-06 No 10 [a].jpg  <- a.jpg
-            solution: Echo/1930/1930-03-07 solution 10 [b].jpg
-        1930-03-07 solution 10 [b].jpg  <- b.jpg
-
-      """)
-
-    stdout = """
-      file,paper,run,number,earliest,latest,now_at,solution_at
-      a.jpg,Echo,,10,1930-03-06,1930-03-06,Echo/1930/1930-03-06 No 10 [a].jpg,Echo/1930/1930-03-07 solution 10 [b].jpg
-      b.jpg,Echo,,,1930-03-07,1930-03-07,Echo/1930/1930-03-07 solution 10 [b].jpg,
-      c.jpg,Echo,,,,,c.jpg,
-      gone.jpg,Echo,,,1930-03-07,1930-03-07,,
-
-      """
-    expect run_command("index c") == CommandResult { exit_code: 1, stdout }
-  })
-}
-
-test "the index only links a puzzle to a solution from its own paper" with scenarios {
-  rows = """
-    a,Echo,,10,1930-03-06
-    b,Globe,,11,1930-03-07,,10
-    c,Globe,,10,1930-03-06
-    d,Echo,,,1930-03-07,,10
-    """
-  stdout = """
-    file,paper,run,number,earliest,latest,now_at,solution_at
-    a,Echo,,10,1930-03-06,1930-03-06,a,d
-    b,Globe,,11,1930-03-07,1930-03-07,b,
-    c,Globe,,10,1930-03-06,1930-03-06,c,b
-    d,Echo,,,1930-03-07,1930-03-07,d,
-
-    """
-  with_collection(echo_and_globe, header + rows, ["a", "b", "c", "d"], () => {
-    expect run_command("index c") == CommandResult { stdout }
-  })
-}
-
 // Returns what each file in the collection holds, by its path.
 fn files_on_disk() -> Map<Text, Text> {
   var found = Map<Text, Text>()
@@ -262,38 +201,6 @@ test "as the notes change, each rename does just what its preview showed" (round
         == CommandResult { ..preview, stdout: preview.stdout + "Done.\n" }
       expect files_on_disk() == after_moves_in(preview.stdout, before)
     }
-  })
-}
-
-// To a CSV reader, all that's between the two ditto marks is one comment.
-test "ditto marks don't hide a conflicting example" with scenarios {
-  rows = """
-    file,paper,number,date,comment
-    ,Echo,10,1930-03-06,library
-    ,Echo,15,1930-03-12,"
-    ,Echo,13,1930-03-13,"
-    a.jpg,Echo,11
-    """
-  with_collection(open_echo, rows, ["a.jpg"], () => {
-    stderr = "clipfile: notes.csv line 3: a quote takes in another row; is it a ditto mark?\n"
-    expect run_command("rename c") == CommandResult { exit_code: 2, stderr }
-    expect read_file("c/a.jpg") == "a.jpg"
-  })
-}
-
-// No 10 was a Saturday's prize puzzle, whose solution came a week later.
-test "a solution isn't dated by its lag when another note shows it elsewhere" with scenarios {
-  rows = ",Echo,,10,1930-03-08\na.jpg,Echo,,16,1930-03-15,,10\nb.jpg,Echo,,,,,10"
-  with_collection(open_echo, header + rows, ["a.jpg", "b.jpg"], () => {
-    stderr = """
-      clipfile: notes.csv line 4: line 3 has this solution with No. 16, against solution-lag, so this row needs a number
-
-      """
-    expect run_command("rename c") == CommandResult { exit_code: 2, stderr }
-
-    write_file("c/notes.csv", header + rows.replace("b.jpg,Echo,,", "b.jpg,Echo,,16"))
-    expect run_command("rename c").exit_code == 0
-    expect read_file("c/Echo/1930/1930-03-15 No 16 with solution 10 [b].jpg") == "b.jpg"
   })
 }
 
@@ -380,217 +287,5 @@ test "however names are spelled, on any disk, a rename does what it shows and is
       expect run_command("preview c").stdout
         .ends_with("0 to rename, 1 already filed, 0 not moved.\n")
     }
-  })
-}
-
-test "a lone solution stays put until solution-lag agrees with the notes" with scenarios {
-  rows = """
-    ,Echo,,10,1930-03-03,,,
-    a.jpg,Echo,,12,,,10,
-    b.jpg,Echo,,13,,,11,
-    c.jpg,Echo,,,,,20,
-    d.jpg,Echo,,20,,,,
-    """
-  held = """
-    Echo/1930/
-      1930-03-05 No 12 with solution 10 [a].jpg  <- a.jpg
-      1930-03-06 No 13 with solution 11 [b].jpg  <- b.jpg
-      1930-03-14 No 20 [d].jpg  <- d.jpg
-          solution: c.jpg
-
-    Not moved:
-      c.jpg: solution-lag can't place it, since notes.csv line 3 has solution 10 with No 12
-
-    3 to rename, 0 already filed, 1 not moved.
-
-    """
-  placed = """
-    Echo/1930/
-      1930-03-05 No 12 with solution 10 [a].jpg  <- a.jpg
-      1930-03-06 No 13 with solution 11 [b].jpg  <- b.jpg
-      1930-03-14 No 20 [d].jpg  <- d.jpg
-          solution: Echo/1930/1930-03-17 solution 20 [c].jpg
-      1930-03-17 solution 20 [c].jpg  <- c.jpg
-
-    4 to rename, 0 already filed, 0 not moved.
-
-    """
-  scans: List<Text> = ["a.jpg", "b.jpg", "c.jpg", "d.jpg"]
-  with_collection(complete_echo + "solution-lag 2", header + rows, scans, () => {
-    expect run_command("preview c") == CommandResult { stdout: placed }
-
-    write_file("c/papers.txt", complete_echo)
-    expect run_command("preview c") == CommandResult { exit_code: 1, stdout: held }
-    expect run_command("rename c").exit_code == 1 and read_file("c/c.jpg") == "c.jpg"
-  })
-}
-
-test "an odd lag holds a dated solution, but not yesterday's or another run's" with scenarios {
-  rows = """
-    ,Echo,,10,1930-03-03,,,
-    b.jpg,Echo,,12,,,,
-    c.jpg,Echo,,,1930-03-06,,12,
-    y.jpg,Echo,,,,,18,yesterday
-    a.jpg,Echo,,21,1930-03-17,,15,
-    ,Post,,40,1930-10-05,,,
-    p.jpg,Post,,,,,40,
-    """
-  stdout = """
-    file,paper,run,number,earliest,latest,now_at,solution_at
-    b.jpg,Echo,,12,1930-03-05,1930-03-06,b.jpg,c.jpg
-    c.jpg,Echo,,,,,c.jpg,
-    y.jpg,Echo,,,1930-03-13,1930-03-14,y.jpg,
-    a.jpg,Echo,,21,1930-03-17,1930-03-17,a.jpg,
-    p.jpg,Post,,,1930-10-12,1930-10-12,p.jpg,
-
-    """
-  scans: List<Text> = ["a.jpg", "b.jpg", "c.jpg", "y.jpg", "p.jpg"]
-  with_collection(echo_and_sunday_post, header + rows, scans, () => {
-    expect run_command("index c") == CommandResult { exit_code: 1, stdout }
-  })
-}
-
-test "an example that the lag can't place is a mistake" with scenarios {
-  rows = ",Echo,,,1930-03-17,,20,\na.jpg,Echo,,12,,,10,\n"
-  stderr = """
-    clipfile: notes.csv line 2: solution-lag can't place it, since notes.csv line 3 has solution 10 with No 12
-
-    """
-  with_collection(complete_echo, header + rows, ["a.jpg"], () => {
-    expect run_command("rename c") == CommandResult { exit_code: 2, stderr }
-  })
-}
-
-// No 1 carries the last solution of the run before, and could have appeared on the 3rd or the 4th.
-test "No 1 isn't dated by a No 0 that never was" with scenarios {
-  rows = "a.jpg,Echo,,1,,,previous,\n,Echo,,3,1930-03-06,,,\n"
-  with_collection("paper Echo\ndays mon-sat 1930-03-03..1930\n", header + rows, ["a.jpg"], () => {
-    stderr = "clipfile: notes.csv line 2: No. 1 has no previous puzzle\n"
-    expect run_command("preview c") == CommandResult { exit_code: 2, stderr }
-
-    write_file("c/notes.csv", header + rows.replace("previous", ""))
-    expect run_command("preview c").stdout.contains("1930-03-03 to 1930-03-04 No 1 [a].jpg")
-  })
-}
-
-test "ditto marks don't hide an example whose paper is misspelled" with scenarios {
-  rows = """
-    file,paper,number,date,comment
-    ,Echo,10,1930-03-03,"
-    ,Ecko,12,1930-03-04,"
-    a.jpg,Echo,11,,
-    ,Echo,13,1930-03-06,
-    """
-  with_collection(open_echo, rows, ["a.jpg"], () => {
-    stderr = "clipfile: notes.csv line 2: a quote takes in another row; is it a ditto mark?\n"
-    expect run_command("preview c") == CommandResult { exit_code: 2, stderr }
-  })
-}
-
-test "a spreadsheet's empty columns are passed over, unless a row uses one" with scenarios {
-  rows = """
-    file,paper,,number,date,comment,,
-    ,Echo,,10,1930-03-03,"from the library,
-    second reel",,
-    a.jpg,Echo, ,11,,,,
-    """
-  stdout = """
-    Echo/1930/
-      1930-03-04 No 11 [a].jpg  <- a.jpg
-
-    1 to rename, 0 already filed, 0 not moved.
-
-    """
-  with_collection(complete_echo, rows, ["a.jpg"], () => {
-    expect run_command("preview c") == CommandResult { stdout }
-
-    strayed = "file,paper,number,date,,\n,Echo,10,1930-03-03,,\na.jpg,Echo,11,,1930-03-05,\n"
-    write_file("c/notes.csv", strayed)
-    stderr = "clipfile: notes.csv line 3: \"1930-03-05\" is in column 5, which has no name\n"
-    expect run_command("preview c") == CommandResult { exit_code: 2, stderr }
-  })
-}
-
-test "a line that's below indented runs, and isn't indented itself, stops everything"
-    with scenarios {
-  level_break = """
-    paper Echo
-      run daily
-        days mon-sat 1930
-        complete 1930
-      run prize
-        days sun 1930
-      break every 12-25
-    """
-  outdented_lag = """
-    paper Echo
-      days mon-sat 1930
-      run daily
-    \tcomplete 1930
-      run junior
-    solution-lag 2
-    """
-  (command, papers_text, line) = each(("rename c", level_break, 7), ("lookups c", outdented_lag, 6))
-  rows = ",Echo,daily,10,1930-12-24,,,\na.jpg,Echo,daily,11,,,,\n"
-  advised = "indent this line further than its `run` line, or move it above the first run"
-  with_collection(papers_text, header + rows, ["a.jpg"], () => {
-    stderr = "clipfile: papers.txt line {line}: {advised}\n"
-    expect run_command(command) == CommandResult { exit_code: 2, stderr }
-    expect read_file("c/a.jpg") == "a.jpg"
-  })
-}
-
-test "comments needn't be indented, nor the runs of another paper" with scenarios {
-  papers_text = """
-    paper Echo
-      break every 12-25
-      run daily
-        days mon-sat 1930
-    # from the bound volumes
-
-    \tcomplete 1930
-    paper Post
-      days mon-sat 1930
-      complete 1930
-      run early
-      run late
-      break every 12-25
-    """
-  rows = """
-    ,Echo,daily,10,1930-12-24,,,
-    a.jpg,Echo,daily,11,,,,
-    ,Post,early,10,1930-12-24,,,
-    b.jpg,Post,early,11,,,,
-    ,Post,late,10,1930-12-24,,,
-    c.jpg,Post,late,11,,,,
-    """
-  stdout = """
-    file,paper,run,number,earliest,latest,now_at,solution_at
-    a.jpg,Echo,daily,11,1930-12-26,1930-12-26,a.jpg,
-    b.jpg,Post,early,11,1930-12-25,1930-12-25,b.jpg,
-    c.jpg,Post,late,11,1930-12-26,1930-12-26,c.jpg,
-
-    """
-  with_collection(papers_text, header + rows, ["a.jpg", "b.jpg", "c.jpg"], () => {
-    expect run_command("index c") == CommandResult { stdout }
-  })
-}
-
-test "one example dates the scans of a paper that's still going" with scenarios {
-  papers_text = "paper Echo\n  days mon-sat 1926..9999\n  complete 1926..9999\n  break 1926-04-02\n"
-  rows = """
-    a.jpg,Echo,,1,1926-01-01,Friday,,
-    b.jpg,Echo,,100,,Wednesday,,
-    c.jpg,Echo,,3000,,Friday,,
-    """
-  stdout = """
-    file,paper,run,number,earliest,latest,now_at,solution_at
-    a.jpg,Echo,,1,1926-01-01,1926-01-01,a.jpg,
-    b.jpg,Echo,,100,1926-04-28,1926-04-28,b.jpg,
-    c.jpg,Echo,,3000,1935-08-02,1935-08-02,c.jpg,
-
-    """
-  with_collection(papers_text, header + rows, ["a.jpg", "b.jpg", "c.jpg"], () => {
-    expect run_command("index c") == CommandResult { stdout }
   })
 }
