@@ -82,6 +82,36 @@ test "an example that contradicts several others is named once, ahead of them" w
   })
 }
 
+test "a group of conflicts holds each scan in it, and none past it" with scenarios {
+  rows = """
+    a.jpg,Echo,,10,1930-03-03,,,
+    b.jpg,Echo,,12,,,,
+    ,Echo,,15,1930-03-08,,,
+    c.jpg,Echo,,20,1930-02-14,,,
+    d.jpg,Echo,,25,1930-03-20,,,
+    """
+  stdout = """
+    Echo/1930/
+      1930-03-20 No 25 [d].jpg  <- d.jpg
+
+    Conflict in Echo from No 10 to No 20. By its calendar, the first of these contradicts each of the others:
+      notes.csv line 5 (c.jpg): No 20 is dated 1930-02-14
+      notes.csv line 2 (a.jpg): No 10 is dated 1930-03-03
+      notes.csv line 4: No 15 is dated 1930-03-08
+
+    Not moved:
+      a.jpg: it's caught in a conflict
+      b.jpg: it's caught in a conflict
+      c.jpg: it's caught in a conflict
+
+    1 to rename, 0 already filed, 3 not moved.
+
+    """
+  with_collection(open_echo, header + rows, ["a.jpg", "b.jpg", "c.jpg", "d.jpg"], () => {
+    expect run_command("preview c") == CommandResult { exit_code: 1, stdout }
+  })
+}
+
 test "the clippings between conflicting examples stay, and the others are filed" with scenarios {
   rows =
     "a.jpg,Echo,,10,1930-03-06\nb.jpg,Echo,,12\n,Echo,,15,1930-03-10\nc.jpg,Echo,,40,1930-05-01"

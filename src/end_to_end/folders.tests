@@ -20,6 +20,53 @@ table spelled(spelling: Spelling) -> Str {
 
 data Round { paper: Spelling, run: Spelling, day: MarchDay }
 
+test "a range over New Year has a folder of both years, until its scan moves on" with scenarios {
+  rows = """
+    ,Echo,,300,1930-12-30,,,
+    box 1/b.jpg,Echo,,301,,,,
+    c.jpg,Echo,,302,1931-01-02,,previous,
+    """
+  renamed = """
+    Echo/1930-1931/
+      1930-12-31 to 1931-01-01 No 301 [box 1~b].jpg  <- box 1/b.jpg
+          solution: Echo/1931/1931-01-02 No 302 with solution 301 [c].jpg
+
+    Echo/1931/
+      1931-01-02 No 302 with solution 301 [c].jpg  <- c.jpg
+
+    2 to rename, 0 already filed, 0 not moved.
+    Done.
+
+    """
+  indexed = """
+    file,paper,run,number,earliest,latest,now_at,solution_at
+    box 1/b.jpg,Echo,,301,1930-12-31,1931-01-01,Echo/1930-1931/1930-12-31 to 1931-01-01 No 301 [box 1~b].jpg,Echo/1931/1931-01-02 No 302 with solution 301 [c].jpg
+    c.jpg,Echo,,302,1931-01-02,1931-01-02,Echo/1931/1931-01-02 No 302 with solution 301 [c].jpg,
+
+    """
+  refiled = """
+    Echo/1931/
+      1931-01-01 No 301 [box 1~b].jpg  <- Echo/1930-1931/1930-12-31 to 1931-01-01 No 301 [box 1~b].jpg
+          solution: Echo/1931/1931-01-02 No 302 with solution 301 [c].jpg
+      1931-01-02 No 302 with solution 301 [c].jpg
+
+    1 to rename, 1 already filed, 0 not moved.
+    Done.
+
+    """
+  scans: List<Text> = ["box 1/b.jpg", "c.jpg"]
+  with_collection("paper Echo\ndays mon-sat 1930..1931\n", header + rows, scans, () => {
+    expect run_command("rename c") == CommandResult { stdout: renamed }
+    expect read_file("c/Echo/1930-1931/1930-12-31 to 1931-01-01 No 301 [box 1~b].jpg") == scans[0]
+    expect read_file("c/Echo/1931/1931-01-02 No 302 with solution 301 [c].jpg") == scans[1]
+    expect run_command("index c") == CommandResult { stdout: indexed }
+
+    write_file("c/notes.csv", header + rows.replace("previous,", "previous,yesterday"))
+    expect run_command("rename c") == CommandResult { stdout: refiled }
+    expect not has_folder("Echo/1930-1931")
+  })
+}
+
 test "a folder that scans first came from is kept, even if they were filed in it" with scenarios {
   (file, has_year) = each(("Echo/1930/a.jpg", true), ("Echo/a.jpg", false))
   with_collection(open_echo, header + "{file},Echo,,10,1930-03-06", [file], () => {

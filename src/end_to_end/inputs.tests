@@ -102,6 +102,26 @@ test "one example dates the scans of a paper that's still going" with scenarios 
   })
 }
 
+test "a spreadsheet may have its own separator, order of columns and spelling" with scenarios {
+  rows = """
+    \u{feff}Number;Paper;File;Date;Solution day
+    1,204;ECHO;;1930-03-08;
+    ;;;;
+    1205;Echo;./echo/a.jpg;;Sat
+
+    """
+  stdout = """
+    echo/1930/
+      1930-03-10 No 1205 with solution 1204 [echo~a].jpg  <- echo/a.jpg
+
+    1 to rename, 0 already filed, 0 not moved.
+
+    """
+  with_collection(complete_echo, rows.replace("\n", "\r\n"), ["echo/a.jpg"], () => {
+    expect run_command("preview c") == CommandResult { stdout }
+  })
+}
+
 test "a spreadsheet's empty columns are passed over, unless a row uses one" with scenarios {
   rows = """
     file,paper,,number,date,comment,,
@@ -153,5 +173,14 @@ test "ditto marks don't hide an example whose paper is misspelled" with scenario
   with_collection(open_echo, rows, ["a.jpg"], () => {
     stderr = "clipfile: notes.csv line 2: a quote takes in another row; is it a ditto mark?\n"
     expect run_command("preview c") == CommandResult { exit_code: 2, stderr }
+  })
+}
+
+test "a cell's own mistake is named ahead of the ditto marks in its row" with scenarios {
+  rows = "file,paper,number,comment,date,weekday\na.jpg,Ecko,12,\",1930-03-04,\"\n"
+  stderr = "clipfile: notes.csv line 2: expected a paper that's in papers.txt, but found \"Ecko\"\n"
+  with_collection(open_echo, rows, ["a.jpg"], () => {
+    expect run_command("rename c") == CommandResult { exit_code: 2, stderr }
+    expect read_file("c/a.jpg") == "a.jpg"
   })
 }

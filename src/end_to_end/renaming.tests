@@ -111,6 +111,38 @@ test "a new scan with an old name doesn't replace the filed one" with scenarios 
   })
 }
 
+test "each scan that can't be filed is given its reason" with scenarios {
+  papers_text = open_echo + "paper Post\ndays sun 1930\nrun old\nrun new\n"
+  rows = """
+    gone.jpg,Echo,,9,,,,
+    a.jpg,Echo,,10,1930-03-03,,,
+    b.jpg,Echo,,,,Monday,,
+    c.jpg,Echo,,,1930-03-09,,,
+    d.jpg,Post,,4,,,,
+    e.jpg,Post,old,5,1930-03-09,,,
+    """
+  stdout = """
+    Not moved:
+      gone.jpg: it isn't in the folder
+      a.jpg: it's in more than one place: Echo/1930/1930-03-03 No 10 [a].jpg and a.jpg
+      b.jpg: its note has no number or date
+      c.jpg: its date and weekday fit no publishing day
+      d.jpg: its note doesn't say which paper or run it's from
+      e.jpg: Post is in the way
+
+    Files with no note:
+      Post
+
+    0 to rename, 0 already filed, 6 not moved.
+
+    """
+  scans: List<Text> = ["a.jpg", "b.jpg", "c.jpg", "d.jpg", "e.jpg"]
+  strays: List<Text> = ["Echo/1930/1930-03-03 No 10 [a].jpg", "Post"]
+  with_collection(papers_text, header + rows, scans + strays, () => {
+    expect run_command("preview c") == CommandResult { exit_code: 1, stdout }
+  })
+}
+
 test "a scan that can't be moved is reported, and doesn't stop the rest" with scenarios {
   with_usual_collection(() => {
     main_host().edit_disk(disk => disk.mount("c/box"))

@@ -144,6 +144,33 @@ test "an odd lag holds a dated solution, but not yesterday's or another run's" w
   })
 }
 
+test "an unplaced solution needs a printed date, no solution_day and no other weekday"
+    with scenarios {
+  rows = """
+    a.jpg,Echo,,12,1930-03-05,,10,
+    b.jpg,Echo,,,1930-03-17!,,20,
+    c.jpg,Echo,,,1930-03-18!,,21,Saturday
+    d.jpg,Echo,,,1930-03-19,,22,
+    e.jpg,Echo,,,1930-03-20!,Friday,23,
+    """
+  stdout = """
+    Echo/1930/
+      1930-03-05 No 12 with solution 10 [a].jpg  <- a.jpg
+      1930-03-17 solution 20 [b].jpg  <- b.jpg
+
+    Not moved:
+      c.jpg: solution-lag can't place it, since notes.csv line 2 has solution 10 with No 12
+      d.jpg: solution-lag can't place it, since notes.csv line 2 has solution 10 with No 12
+      e.jpg: its date and weekday fit no publishing day
+
+    2 to rename, 0 already filed, 3 not moved.
+
+    """
+  with_collection(open_echo, header + rows, ["a.jpg", "b.jpg", "c.jpg", "d.jpg", "e.jpg"], () => {
+    expect run_command("preview c") == CommandResult { exit_code: 1, stdout }
+  })
+}
+
 test "an example that the lag can't place is a mistake" with scenarios {
   rows = ",Echo,,,1930-03-17,,20,\na.jpg,Echo,,12,,,10,\n"
   stderr = """
