@@ -1,11 +1,15 @@
 // Short ways for tests to write dates, calendars and clues.
 import ./calendar { Calendar, Period, Schedule }
-import ./days { Span, Weekdays }
+import ./days { Day, Span, Weekdays }
 import ./evidence { Clue, Number }
 
 pub fn span(text: Str) -> Span { days.parse_span(text) else panic("not a span") }
 
 pub fn weekdays(text: Str) -> Weekdays { days.parse_weekdays(text) else panic("not weekdays") }
+
+const weekday_words = ["mon", "tue", "wed", "thu", "fri", "sat", "sun"]
+
+pub fn weekday_of(day: Day) -> Weekdays { weekdays(weekday_words[days.date_of(day).weekday() - 1]) }
 
 pub fn period(on: Str, during: Str) -> Period {
   Period { weekdays: weekdays(on), span: span(during) }

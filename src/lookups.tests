@@ -2,7 +2,7 @@ import random
 import ./calendar { Issue }
 import ./evidence { Fact }
 import ./findings { Finding }
-import ./helpers { appeared, dated, march, weekdays }
+import ./helpers { appeared, dated, march, weekday_of }
 
 // Returns each lookup's puzzle and open scans, with a scan of each of these numbers.
 fn chosen(examples: [Clue], scans: [Number]) -> Text? {
@@ -30,8 +30,6 @@ test "clues that conflict have no lookups" {
 type Happened = closed | skipped | printed | surely_printed
 type Known = nothing | mention | scan | two_scans | date | three_days | weekday | yesterday
 type Days = [(Happened, Known); 11]
-
-const weekday_words = ["mon", "tue", "wed", "thu", "fri", "sat", "sun"]
 
 // The puzzle on day `history[n]` is No n. Each history is one way that the paper could have run.
 type Printed = Map<Int, Int>
@@ -67,7 +65,7 @@ fn days_of(possible: [Printed], number: Int) -> List<Int> {
   Set.of(possible.map(history => history[number])).keys().sorted()
 }
 
-// The ticket's rules, worked out from a list of all the histories that the clues allow.
+// A slow model of `choose`, which works from a list of all the histories that the clues allow.
 fn model(calendar: Calendar, clues: [Clue], scans: [Number]) -> List<Lookup> {
   possible = histories_for(calendar, clues)
   exact = clues.map(clue => clue.number).filter(number => days_of(possible, number).size == 1)
@@ -111,7 +109,7 @@ fn compare_with_model(truth: Days) {
       :nothing => continue
       :date => :dated(Span { first: day, last: day })
       :three_days => :dated(Span { first: day - 1, last: day + 1 })
-      :weekday => :on_weekday(weekdays(weekday_words[days.date_of(day).weekday() - 1]))
+      :weekday => :on_weekday(weekday_of(day))
       :yesterday if follows => :day_after_previous
       :mention | :scan | :two_scans | :yesterday => :appeared
     }

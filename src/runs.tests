@@ -1,5 +1,5 @@
 import ./evidence { Fact }
-import ./helpers { appeared, dated, march, on_weekday, weekdays }
+import ./helpers { appeared, dated, march, on_weekday, weekday_of }
 
 // Returns the numbers that each conflict names, and the numbers that still get a date.
 fn outcome(calendar: Calendar, clues: [Clue]) -> Text {
@@ -92,13 +92,11 @@ test "a conflict around another one is found too" {
 type Position = Int where 0 <= it <= 25
 type Seen = number | date | weekday
 
-const weekday_words = ["mon", "tue", "wed", "thu", "fri", "sat"]
-
 fn fact_about(day: days.Day, seen: Seen) -> Fact {
   match seen {
     :number => :appeared
     :date => :dated(Span { first: day, last: day })
-    :weekday => :on_weekday(weekdays(weekday_words[days.date_of(day).weekday() - 1]))
+    :weekday => :on_weekday(weekday_of(day))
   }
 }
 
