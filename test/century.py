@@ -1,10 +1,9 @@
 #!/usr/bin/env python3
 """Dates a century of daily puzzles with the built program, and compares with their true dates."""
-import csv
 import datetime
-import os
 import random
-import subprocess
+
+from clipfile import Collection, note
 
 PUZZLES = 30_000
 ONE_DAY = datetime.timedelta(days=1)
@@ -22,38 +21,26 @@ while len(truth) < PUZZLES:
     else:
         truth.append(day)
 
-os.mkdir("c")
-with open("c/papers.txt", "w") as papers:
-    papers.write("paper Echo\ndays mon-sat 1913..2026\nbreak every 12-25\n")
-
 # There's an example every 200 puzzles. One is a year late, which contradicts all those after it,
 # and one weekday is wrong.
 LAST_EXAMPLE, LATE_EXAMPLE, WRONG_WEEKDAY = 29_800, 28_000, 20_001
-with open("c/notes.csv", "w") as notes:
-    notes.write("file,paper,number,date,weekday,solution,solution_day\n")
-    for number, day in enumerate(truth):
-        date = day if number % 200 == 0 else ""
-        weekday = day.strftime("%a") if rng.random() < 0.1 else ""
-        if number == LATE_EXAMPLE:
-            date = day + 364 * ONE_DAY
-        if number == WRONG_WEEKDAY:
-            weekday = "Sun"
-        follows = number > 0 and truth[number - 1] == day - ONE_DAY
-        solution_day = "yesterday" if follows and rng.random() < 0.1 else ""
-        solution = {0: "", 1: "0"}.get(number, "previous")
-        notes.write(f"{number}.jpg,Echo,{number},{date},{weekday},{solution},{solution_day}\n")
-        with open(f"c/{number}.jpg", "w") as scan:
-            scan.write(str(number))
+notes = []
+for number, day in enumerate(truth):
+    date = day if number % 200 == 0 else ""
+    weekday = day.strftime("%a") if rng.random() < 0.1 else ""
+    if number == LATE_EXAMPLE:
+        date = day + 364 * ONE_DAY
+    if number == WRONG_WEEKDAY:
+        weekday = "Sun"
+    follows = number > 0 and truth[number - 1] == day - ONE_DAY
+    hint = "yesterday" if follows and rng.random() < 0.1 else ""
+    solution = {0: "", 1: "0"}.get(number, "previous")
+    notes.append(note(number, date=date, weekday=weekday, solution=solution, solution_day=hint))
 
-
-def run(command):
-    result = subprocess.run([os.environ["PROGRAM"], command, "c"], capture_output=True, text=True)
-    assert (result.returncode, result.stderr) == (1, ""), result.stderr
-    return result.stdout
-
-
-assert run("preview").count("Conflict in") == 2
-rows = list(csv.DictReader(run("index").splitlines()))
+century = Collection("century", exit_code=1)
+century.write(["days mon-sat 1913..2026", "break every 12-25"], notes)
+assert century.run("preview").count("Conflict in") == 2
+rows = century.index()
 assert len(rows) == PUZZLES
 
 held = [int(row["number"]) for row in rows if not row["earliest"]]

@@ -1,13 +1,10 @@
 #!/usr/bin/env python3
 """Times the built program on 3,000 notes with weekdays, in long calendars that are complete."""
-import csv
 import datetime
 import hashlib
-import os
-import pathlib
 import random
-import resource
-import subprocess
+
+from clipfile import Collection, note
 
 PUZZLES = 3_000
 MAX_SECONDS = 10
@@ -29,63 +26,52 @@ def weekdays_of(truth):
     return {number: day.strftime("%a") for number, day in truth.items()}
 
 
-def write(name, years, breaks, dates, weekdays):
-    folder = pathlib.Path(name)
-    folder.mkdir(exist_ok=True)
-    calendar = ["paper Echo", f"days mon-sat {years}", f"complete {years}", *breaks]
-    rows = ["file,paper,number,date,weekday"]
-    for n in range(1, PUZZLES + 1):
-        rows.append(f"{n}.jpg,Echo,{n},{dates.get(n, '')},{weekdays.get(n, '')}")
-        (folder / f"{n}.jpg").touch()
-
-    (folder / "papers.txt").write_text("\n".join(calendar))
-    (folder / "notes.csv").write_text("\n".join(rows))
+def timed(name, has_conflict):
+    return Collection(name, exit_code=int(has_conflict), max_cpu_seconds=MAX_SECONDS)
 
 
-# The limit is on the processor's time, so that a busy machine or a slow disk doesn't count.
-def run(command, name, exit_code):
-    result = subprocess.run(
-        [os.environ["PROGRAM"], command, name],
-        capture_output=True,
-        text=True,
-        preexec_fn=lambda: resource.setrlimit(resource.RLIMIT_CPU, (MAX_SECONDS, MAX_SECONDS)),
-    )
-    assert result.returncode >= 0, f"`{command} {name}` was killed; its limit is {MAX_SECONDS} s"
-    assert (result.returncode, result.stderr) == (exit_code, ""), (command, name, result.stderr)
-    return result.stdout
+def complete(years, breaks=()):
+    return [f"days mon-sat {years}", f"complete {years}", *breaks]
+
+
+def notes_with(dates, weekdays):
+    numbers = range(1, PUZZLES + 1)
+    return [note(n, date=dates.get(n, ""), weekday=weekdays.get(n, "")) for n in numbers]
 
 
 def ranges_in(index):
-    rows = [row for row in csv.DictReader(index.splitlines()) if row["earliest"]]
+    rows = [row for row in index if row["earliest"]]
     return {int(row["number"]): (row["earliest"], row["latest"]) for row in rows}
 
 
 # Returns the preview, and the range of each scan that has one.
-def run_all(name, has_conflict):
-    commands = ["preview", "index", "lookups", "rename"]
-    preview, index, lookups, renamed = (run(each, name, int(has_conflict)) for each in commands)
-    assert renamed == preview + "Done.\n"
+def run_all(name, calendar, notes, has_conflict):
+    collection = timed(name, has_conflict)
+    collection.write(calendar, notes)
+    preview, index = collection.run("preview"), collection.index()
     heading = "Echo: settle its conflict first\n\n" if has_conflict else ""
     totals = f"Lookups: 0. Open scans: 0. Runs with a conflict: {int(has_conflict)}.\n"
-    assert lookups == heading + totals
+    assert collection.run("lookups") == heading + totals
+    assert collection.run("rename") == preview + "Done.\n"
     return preview, ranges_in(index)
 
 
 # The digest is of the preview that the program gave when this took minutes.
 truth = true_dates(1920, is_christmas)
-write("forgotten-break", "1920..2026", [], {1: truth[1]}, weekdays_of(truth))
-preview, ranges = run_all("forgotten-break", has_conflict=True)
+notes = notes_with({1: truth[1]}, weekdays_of(truth))
+preview, ranges = run_all("forgotten-break", complete("1920..2026"), notes, has_conflict=True)
 assert preview.count("Conflict in") == 1_442 and list(ranges) == list(range(2_498, 2_613))
 assert hashlib.sha256(preview.encode()).hexdigest().startswith("c4fabfb42480e804")
 
 truth = true_dates(1926, lambda day: day == GOOD_FRIDAY)
-write("still-going", "1926..9999", [f"break {GOOD_FRIDAY}"], {1: truth[1]}, weekdays_of(truth))
-preview, ranges = run_all("still-going", has_conflict=False)
+calendar = complete("1926..9999", [f"break {GOOD_FRIDAY}"])
+notes = notes_with({1: truth[1]}, weekdays_of(truth))
+preview, ranges = run_all("still-going", calendar, notes, has_conflict=False)
 assert ranges == {number: (str(day), str(day)) for number, day in truth.items()}
 
 truth = true_dates(1920, lambda day: False)
-write("wrong-weekday", "1920..9999", [], {}, {**weekdays_of(truth), 2_900: "Sat"})
-preview, ranges = run_all("wrong-weekday", has_conflict=True)
+notes = notes_with({}, {**weekdays_of(truth), 2_900: "Sat"})
+preview, ranges = run_all("wrong-weekday", complete("1920..9999"), notes, has_conflict=True)
 assert preview.count("Conflict in") == 1 and "Conflict in Echo from No 2899 to No 2901." in preview
 assert truth.keys() - ranges.keys() == {2_899, 2_900, 2_901}
 assert all(earliest == str(truth[number]) for number, (earliest, _) in ranges.items())
@@ -105,8 +91,9 @@ for seed in range(DRAWN_CASES):
         hinted[rng.choice(list(hinted))] += datetime.timedelta(days=3)
 
     print(f"drawn case {seed}")
-    write("drawn", "1926..9999", breaks, dates, weekdays_of(hinted))
-    ranges = ranges_in(run("index", "drawn", int(is_wrong)))
+    drawn = timed("drawn", has_conflict=is_wrong)
+    drawn.write(complete("1926..9999", breaks), notes_with(dates, weekdays_of(hinted)))
+    ranges = ranges_in(drawn.index())
     assert (ranges.keys() == truth.keys()) != is_wrong
     for number, (earliest, latest) in ranges.items():
         assert earliest <= str(truth[number]) <= latest, number
