@@ -15,7 +15,7 @@ pub type Advice = look_up(List<Lookup>) | settle_conflict(List<Miscount>)
 spec fn is_advice_on(schedule: Schedule, all_notes: [Note], run: Int, advice: Advice) -> Bool {
   opaque
   with_files = all_notes.filter(note => note.run == run and note.file is not none)
-  scans = with_files.filter_map(note => note.printed_with)
+  scans = with_files.filter_map(note => note.place.number())
   any calendar: Calendar {
     any clues: List<Clue> {
       dating.is_run_calendar(schedule, all_notes, run, calendar)
@@ -35,7 +35,7 @@ spec fn is_advice_on(schedule: Schedule, all_notes: [Note], run: Int, advice: Ad
 fn counted_scans(all_notes: [Note], run: Size) -> List<Number> {
   all_notes
     .filter(note => note.run == run and note.file is not none)
-    .filter_map(note => note.printed_with)
+    .filter_map(note => note.place.number())
 }
 
 fn on_run(schedule: Schedule, all_notes: [Note], run: Size) -> Advice {

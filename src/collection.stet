@@ -98,11 +98,11 @@ spec fn keeps_printed_day(all_runs: [Run], reported: [RunConflict], scan: Scan) 
   if scan.dates is some(span) { return span.first == day and span.last == day }
 
   run = note.run else return true
-  if run >= all_runs.size or (note.unplaced_by is not none and note.solution_day is not none) {
+  if run >= all_runs.size or (note.place is :unplaced(_) and note.solution_day is not none) {
     return true
   }
 
-  if note.printed_with is some(number) {
+  if note.place is :puzzle(number) {
     found = dating.conflicts_in(reported, run)
     is_disputed(found, note.line, number) or dating.has_disputed_solution_day(found, note)
   } else {
@@ -115,7 +115,7 @@ spec fn keeps_printed_day(all_runs: [Run], reported: [RunConflict], scan: Scan) 
 spec fn is_counted_in_full(reported: [RunConflict], note: Note) -> Bool {
   opaque
   run = note.run else return false
-  if note.solution_day is not none and (note.printed_with is none or note.solution is none) {
+  if note.solution_day is not none and (note.place is not :puzzle(_) or note.solution is none) {
     return false
   }
 
@@ -128,7 +128,7 @@ spec fn is_counted_in_full(reported: [RunConflict], note: Note) -> Bool {
 
 spec fn are_in_order(a: Scan, b: Scan) -> Bool {
   opaque
-  (some(low), some(high)) = (a.note.printed_with, b.note.printed_with) else return true
+  (:puzzle(low), :puzzle(high)) = (a.note.place, b.note.place) else return true
   (some(earlier), some(later)) = (a.dates, b.dates) else return true
   if a.note.run != b.note.run or low >= high { return true }
 
@@ -165,7 +165,7 @@ spec fn is_reported(reported: [RunConflict], run: Int, clue: Clue) -> Bool {
 
 spec fn stay_put(scans: [Scan], run: Int, low: Int, high: Int) -> Bool {
   every scan in scans {
-    if scan.note.run == run and scan.note.printed_with is some(number) and low <= number <= high {
+    if scan.note.run == run and scan.note.place is :puzzle(number) and low <= number <= high {
       scan.dates is none and scan.action is not :move(_, _)
     }
   }

@@ -44,9 +44,9 @@ pub data Dating { verdicts: List<Verdict>, conflicts: List<RunConflict> }
 
 // Whether this is one of the things that the note says.
 pub spec fn says(note: Note, clue: Clue) -> Bool {
-  if note.printed_with is none or clue.line != note.line { return false }
+  if note.place is not :puzzle(_) or clue.line != note.line { return false }
 
-  is_own = note.printed_with == clue.number
+  is_own = note.place == :puzzle(clue.number)
   is_solved = note.solution == clue.number
   match clue.fact {
     :appeared => is_own or is_solved
@@ -113,9 +113,9 @@ pub spec fn has_disputed_solution_day(found: [Conflict], note: Note) -> Bool {
 // to be placed first. Any other has the range of its day's puzzle, or else goes by its own date.
 pub spec fn are_dates_of(grounds: Grounds, note: Note, dates: Span?) -> Bool {
   opaque
-  if note.unplaced_by is not none and not can_do_without_lag(note) { return dates is none }
+  if note.place is :unplaced(_) and not can_do_without_lag(note) { return dates is none }
 
-  number = note.printed_with else return are_own_dates(grounds.calendar, note, dates)
+  :puzzle(number) = note.place else return are_own_dates(grounds.calendar, note, dates)
   if is_disputed(grounds.conflicts, note.line, number) { return dates is none }
   if has_disputed_solution_day(grounds.conflicts, note) { return dates is none }
 
@@ -153,7 +153,7 @@ fn own_clues(note: Note, number: Number) -> List<Clue> {
 fn clues_of(note: Note) -> List<Clue> {
   claim every clue: Clue { result.has(clue) == says(note, clue) }
 
-  own = note.printed_with else return []
+  :puzzle(own) = note.place else return []
   var clues = own_clues(note, own)
   number = note.solution else return clues
   line = note.line
@@ -182,7 +182,7 @@ pub fn clues_in_run(all_notes: [Note], run: Size) -> List<Clue> {
   evidence.sorted(all_notes.filter(note => note.run == run).flat_map(note => clues_of(note)))
 }
 
-// A clipping with no number has no place in the count, so it only has its own date to go by.
+// A note with no place in the count only has its own date and weekday to go by.
 fn date_alone(calendar: Calendar, note: Note) -> Verdict {
   claim are_own_dates(calendar, note, result.dates())
 
@@ -203,23 +203,39 @@ fn date_alone(calendar: Calendar, note: Note) -> Verdict {
 // The range of each trusted clue, by its line and number.
 type Spans = Map<(Int, Int), Span>
 
-fn verdict_on(calendar: Calendar, spans: Spans, note: Note) -> Verdict {
-  // A printed date needs no lag. But a `solution_day` isn't counted while its note is unplaced, and
-  // would be dropped without a word if the scan were filed.
-  needs_place = note.printed_day() is none or note.solution_day is not none
-  if needs_place and note.unplaced_by is some(odd) { return :undated(:unplaced(odd)) }
+// `number` is the note's place, or the puzzle that it solves. The note gives a clue that each of
+// those appeared, and `runs.date_run` trusts every clue that isn't disputed. So nothing but a
+// dispute can leave one without a range.
+fn range_unless_disputed(spans: Spans, note: Note, number: Number) -> Span? {
+  spans.get((note.line, number))
+}
 
-  number = note.printed_with else return date_alone(calendar, note)
-  span = spans.get((note.line, number)) else return :undated(:disputed)
+fn date_by_count(spans: Spans, note: Note, number: Number) -> Verdict {
+  span = range_unless_disputed(spans, note, number) else return :undated(:disputed)
 
   // A "yesterday" is a clue about the note's own puzzle, so it's been counted.
   if note.solution_day is some(:on_weekday(_) | :dated(_))
       and note.solution is some(solved)
-      and not spans.has((note.line, solved)) {
+      and range_unless_disputed(spans, note, solved) is none {
     return :undated(:disputed_solution_day(solved))
   }
 
   :dated(span)
+}
+
+// A printed date needs no lag. But a `solution_day` isn't counted while its note is unplaced, and
+// would be dropped without a word if the scan were filed.
+fn can_stand_alone(note: Note) -> Bool {
+  note.printed_day() is not none and note.solution_day is none
+}
+
+fn verdict_on(calendar: Calendar, spans: Spans, note: Note) -> Verdict {
+  match note.place {
+    :puzzle(number) => date_by_count(spans, note, number)
+    :unplaced(_) if can_stand_alone(note) => date_alone(calendar, note)
+    :unplaced(odd) => :undated(:unplaced(odd))
+    :unknown => date_alone(calendar, note)
+  }
 }
 
 // Gives its verdict to each note in this run, and returns the run's conflicts.
@@ -266,11 +282,11 @@ fn date_notes(
     }
 
     if note.run != run { continue }
-    prove if note.printed_with is some(number) {
+    prove if note.place is :puzzle(number) {
       clues.has(Clue { number, fact: :appeared, line: note.line })
     }
 
-    prove if note.printed_with is not none and note.solution is some(number) {
+    prove if note.place is :puzzle(_) and note.solution is some(number) {
       clues.has(Clue { number, fact: :appeared, line: note.line })
     }
 

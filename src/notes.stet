@@ -31,14 +31,25 @@ pub fn OddLag.reason(self) -> Text {
   "solution-lag can't place it, since {seen}"
 }
 
+// Where a note stands in its run's count.
+pub type Place =
+  | puzzle(Number)    // The puzzle of its day's paper, even if only a solution was clipped.
+  | unplaced(OddLag)  // It's a lone solution, and this row speaks against the lag that it needs.
+  | unknown           // It has no run, or neither a number nor a solution.
+
+pub fn Place.number(self) -> Number? {
+  claim every number: Number { (result == number) == (self == :puzzle(number)) }
+
+  if self is :puzzle(number) { number } else { none }
+}
+
 pub data Note {
   line: Int,
   file: Text? = none,
   run: Size? = none,  // A position in the list of runs, or none if the note doesn't say which.
   number: Number? = none,  // The puzzle on the clipping.
   solution: Number? = none,  // The puzzle whose solution is on the clipping.
-  printed_with: Number? = none,  // The puzzle of that day's paper, even if it wasn't clipped.
-  unplaced_by: OddLag? = none,  // Why a lone solution has no `printed_with`.
+  place: Place = :unknown,
   date: OwnDate? = none,
   weekday: Weekdays? = none,
   solution_day: SolutionDay? = none,
@@ -79,8 +90,8 @@ spec fn agrees_with(notes: [Note], note: Note) -> Bool {
   if note.number is not none or note.solution is none { return true }
 
   every other in notes {
-    if other.run == note.run and other.solution == note.solution and other.number is not none {
-      note.printed_with == other.number
+    if other.run == note.run and other.solution == note.solution and other.number is some(number) {
+      note.place == :puzzle(number)
     }
   }
 }
@@ -104,8 +115,8 @@ pub spec fn needs_a_doubtful_lag(runs: [Run], notes: [Note], note: Note) -> Bool
 // Just the notes that need a doubtful lag are unplaced, and each has a scan to report that on.
 pub spec fn are_rightly_unplaced(runs: [Run], notes: [Note]) -> Bool {
   every note in notes {
-    (note.unplaced_by is not none) == needs_a_doubtful_lag(runs, notes, note)
-      and if note.unplaced_by is not none { note.printed_with is none and note.file is not none }
+    (note.place is :unplaced(_)) == needs_a_doubtful_lag(runs, notes, note)
+      and if note.place is :unplaced(_) { note.file is not none }
   }
 }
 
@@ -113,7 +124,7 @@ pub spec fn are_rightly_unplaced(runs: [Run], notes: [Note]) -> Bool {
 pub spec fn has_no_stray_solution_day(note: Note) -> Bool {
   if note.run is none or note.solution_day is none { return true }
 
-  note.solution is not none and (note.printed_with is not none or note.unplaced_by is not none)
+  note.solution is not none and note.place is not :unknown
 }
 
 pub fn parse(text: Str, runs: [Run]) -> List<Note> {
@@ -124,7 +135,7 @@ pub fn parse(text: Str, runs: [Run]) -> List<Note> {
   }
 
   claim if succeeds {
-    every note in result { note.unplaced_by is not none or agrees_with(result, note) }
+    every note in result { note.place is :unplaced(_) or agrees_with(result, note) }
   }
 
   separator = csv.guess_separator(text.cut('\n').0)
@@ -134,7 +145,7 @@ pub fn parse(text: Str, runs: [Run]) -> List<Note> {
     if not reader.next() { fail BadLine { message: "expected a row of column names" } }
     columns = read_header(reader.row)
     while reader.next() {
-      invariant every earlier in notes { earlier.unplaced_by is none }
+      invariant every earlier in notes { earlier.place is not :unplaced(_) }
       invariant every earlier in notes { has_no_stray_solution_day(earlier) }
       invariant files_differ(notes)
       invariant every earlier in notes {
@@ -187,8 +198,7 @@ pub fn parse(text: Str, runs: [Run]) -> List<Note> {
 fn without_doubtful_lags(notes: [Note], runs: [Run]) -> List<Note> {
   claim result.size == notes.size and every at, note in notes {
     if needs_a_doubtful_lag(runs, notes, note) {
-      result[at].unplaced_by is some(odd)
-        and result[at] == Note { ..note, printed_with: none, unplaced_by: odd }
+      result[at].place is :unplaced(odd) and result[at] == Note { ..note, place: :unplaced(odd) }
     } else {
       result[at] == note
     }
@@ -197,7 +207,7 @@ fn without_doubtful_lags(notes: [Note], runs: [Run]) -> List<Note> {
   odd_lags = List.filled_by(runs.size, run => first_odd_lag(notes, run, runs[run].solution_lag))
   notes.map(note => {
     if note.is_placed_by_lag() and note.run is some(run) and odd_lags[run] is some(odd) {
-      Note { ..note, printed_with: none, unplaced_by: odd }
+      Note { ..note, place: :unplaced(odd) }
     } else {
       note
     }
@@ -225,7 +235,7 @@ fn first_odd_lag(notes: [Note], run: Int, lag: Number) -> OddLag? {
 // With no scan to list under "Not moved", such a row would be dropped without a word.
 fn unplaced_examples(notes: [Note]) -> List<Mistake> {
   notes.filter_map(note => {
-    (none, some(odd)) = (note.file, note.unplaced_by) else return none
+    (none, :unplaced(odd)) = (note.file, note.place) else return none
     Mistake { line: note.line, message: odd.reason() }
   })
 }
@@ -254,7 +264,7 @@ fn misplaced_solutions(notes: [Note]) -> List<Mistake> {
     (none, some(solution)) = (note.number, note.solution) else continue
     others = by_solution.get((note.run, solution)) else panic("each solution is listed")
     rival =
-      others.first_where(other => other.number is not none and other.number != note.printed_with)
+      others.first_where(other => other.number is not none and other.number != note.place.number())
     some(Note { line, number: some(number), .. }) = rival else continue
     seen = "line {line} has this solution with No. {number}, against solution-lag"
     found.push(Mistake { line: note.line, message: "{seen}, so this row needs a number" })
@@ -341,7 +351,7 @@ fn read_note(row: Row, runs: [Run], line: Int) -> Note {
   solution = row.get(:solution).map(text => read_solution(text))
   if note.run is some(run) { note.add_solution(solution, runs[run].solution_lag) }
 
-  if note.file is none and note.printed_with is none {
+  if note.file is none and note.place is :unknown {
     fail BadLine {
       message: "a row with no file needs a paper, a number, and a run if there's a choice",
     }
@@ -359,12 +369,12 @@ fn Note.add_solution(edit self, cell: SolutionCell?, lag: Number) {
     cell == :number(solved) or (solved >= 1 and @number is some(own) and own == solved + lag)
   }
 
-  @printed_with = @number
+  if @number is some(number) { @place = :puzzle(number) }
   if cell is some(:number(solved)) {
     @solution = solved
     if @number is none {
-      @printed_with = Number.of(solved + lag)
-        else fail BadLine { message: "{solved} is out of range" }
+      by_lag = Number.of(solved + lag) else fail BadLine { message: "{solved} is out of range" }
+      @place = :puzzle(by_lag)
     }
   } else if cell is not none or @solution_day is not none {
     number = @number else fail BadLine { message: "the puzzle or its solution needs a number" }
@@ -375,7 +385,7 @@ fn Note.add_solution(edit self, cell: SolutionCell?, lag: Number) {
     @solution = number - lag
   }
 
-  (some(solved), some(own)) = (@solution, @printed_with) else return
+  (some(solved), :puzzle(own)) = (@solution, @place) else return
   if solved > own {
     fail BadLine { message: "No. {solved} can't be solved before it has appeared" }
   }

@@ -27,7 +27,7 @@ test "every column is read" {
       run: 1,
       number: 1204,
       solution: 1203,
-      printed_with: 1204,
+      place: :puzzle(1204),
       date: :during(span("1930-03")),
       weekday: weekdays("mon"),
       solution_day: :on_weekday(weekdays("sat")),
@@ -38,14 +38,15 @@ test "every column is read" {
 test "a spreadsheet's file is read, with columns in any order" {
   notes =
     notes_in("\u{feff}Number;Paper;File;Solution day;Comment\r\n;;;;\r\n7;Echo;;yesterday;torn\r\n")
-  expect notes
-    == [Note { line: 3, run: 0, number: 7, solution: 6, printed_with: 7, solution_day: :yesterday }]
+  expect notes == [
+    Note { line: 3, run: 0, number: 7, solution: 6, place: :puzzle(7), solution_day: :yesterday },
+  ]
 }
 
 test "a solution's number and its day's puzzle follow from each other" {
   rows = "a,Echo,,,,,9\nb,Echo,,10,,,previous\nc,Courier,prize,,,,9\nd,Courier,prize,10,,,,sat\ne,Courier,daily,10,,,3"
   expect notes_in(header + rows)
-      .map(note => "{note.solution else -1} in {note.printed_with else -1}")
+      .map(note => "{note.solution else -1} in {note.place.number() else -1}")
     == ["9 in 10", "9 in 10", "9 in 15", "4 in 10", "3 in 10"]
 }
 
@@ -76,8 +77,8 @@ test "a lone solution is unplaced by the first row of its run that's against the
     g,Echo,,,,,9
     """
   notes = notes_in(header + rows)
-  expect notes[0].unplaced_by == OddLag { line: 6, number: 21, solution: 20 }
-  expect notes.map(note => note.printed_with else -1) == [-1, 15, 15, 30, 21, 12, 10]
+  expect notes[0].place == :unplaced(OddLag { line: 6, number: 21, solution: 20 })
+  expect notes.map(note => note.place.number() else -1) == [-1, 15, 15, 30, 21, 12, 10]
   expect notes[3].solution == 24
 }
 
@@ -206,7 +207,7 @@ test "no cell makes it panic" (cells: List<Text>) {
 }
 
 type Mark = blank | word | ditto | opening_quote | inches | two_lines
-type Place = Int where 0 <= it <= 3
+type ColumnAt = Int where 0 <= it <= 3
 
 table comment_with(mark: Mark) -> Str {
   :blank         => ""
@@ -217,7 +218,7 @@ table comment_with(mark: Mark) -> Str {
   :two_lines     => "\"torn, folded;\nfrom the Echo's office\""
 }
 
-fn row_with(comment: Str, place: Place, cells: [Text], separator: Str) -> Text {
+fn row_with(comment: Str, place: ColumnAt, cells: [Text], separator: Str) -> Text {
   var row = copy cells
   row.insert(place, comment)
   row.join(separator) + "\n"
@@ -225,7 +226,7 @@ fn row_with(comment: Str, place: Place, cells: [Text], separator: Str) -> Text {
 
 test "whatever the comments, each row gives a note or else the file is refused" (
   marks: [Mark; 4],
-  place: Place,
+  place: ColumnAt,
 ) {
   separator = each(",", ";", "\t")
   var text = row_with("comment", place, ["file", "paper", "number"], separator)
@@ -252,9 +253,9 @@ table paper_with(cell: PaperCell) -> Str {
 
 test "a ditto mark that takes in a row is named, whatever that row holds" (
   paper: PaperCell,
-  comment_at: Place,
-  opens_at: Place,
-  closes_at: Place,
+  comment_at: ColumnAt,
+  opens_at: ColumnAt,
+  closes_at: ColumnAt,
 ) {
   separator = each(",", ";", "\t")
   var first: List<Text> = ["a.jpg", "Echo", "1"], second: List<Text> = ["", paper_with(paper), "2"]
@@ -273,7 +274,7 @@ test "two ditto marks in one row don't hide the date between them" {
     == ["2: a quote takes in other cells; is it a ditto mark?"]
 }
 
-test "a row is refused wherever it has ditto marks" (is_ditto: [Bool; 5], comment_at: Place) {
+test "a row is refused wherever it has ditto marks" (is_ditto: [Bool; 5], comment_at: ColumnAt) {
   separator = each(",", ";", "\t")
   ditto = each("\"", "\" ")
   var cells: List<Text> = ["a.jpg", "Echo", "", ""]

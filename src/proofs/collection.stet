@@ -98,7 +98,7 @@ proof fn printed_day_is_kept(
   require are_dates_of(grounds, scan.note, scan.dates)
   claim keeps_printed_day(all_runs, reported, scan)
 
-  if scan.note.date is some(:printed(day)) and scan.note.printed_with is some(number) {
+  if scan.note.date is some(:printed(day)) and scan.note.place is :puzzle(number) {
     span = days.Span { first: day, last: day }
     prove grounds.clues.has(Clue { number, fact: :dated(span), line: scan.note.line })
   }
@@ -122,8 +122,8 @@ proof fn ranges_rise(
       are_in_order(a, b)
     }
   } by {
-    if (a.note.printed_with, b.note.printed_with, a.dates, b.dates)
-          is (some(low), some(high), some(earlier), some(later))
+    if (a.note.place, b.note.place, a.dates, b.dates)
+          is (:puzzle(low), :puzzle(high), some(earlier), some(later))
         and low < high {
       histories.higher_falls_later(grounds.calendar, grounds.trusted, low, earlier, high, later)
     }
