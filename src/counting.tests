@@ -67,27 +67,27 @@ fn fact_for(hint: Hint) -> Fact {
   }
 }
 
-// Whether the hint is true, if puzzle n appeared on `printed[n]`.
-fn is_true(hint: Hint, printed: [Int], n: Int) -> Bool {
-  day = printed.get(n) else return false
+// Whether the hint is true, if puzzle n appeared on `history[n]`.
+fn is_true(hint: Hint, history: [Int], n: Int) -> Bool {
+  day = history.get(n) else return false
   match hint {
     :nothing => true
     :between(first, more) => first <= day <= first + more
     :monday_or_friday => days.date_of(day).weekday() is 1 | 5
     :midweek => days.date_of(day).weekday() is 2..=4
-    :yesterday => printed.get(n - 1) == day - 1
+    :yesterday => history.get(n - 1) == day - 1
   }
 }
 
-// Lists every history that the paper could have had, as the days on which it printed a puzzle.
+// Lists every history that the paper could have had, as the days on which it had a puzzle.
 fn histories(kinds: [DayKind]) -> List<List<Int>> {
   var found: List<List<Int>> = [[]]
   for day, kind in kinds {
-    printed = found.map(history => history + [day])
+    longer = found.map(history => history + [day])
     found = match kind {
       :closed => found
-      :possible => found + printed
-      :sure => printed
+      :possible => found + longer
+      :sure => longer
     }
   }
 
@@ -107,10 +107,10 @@ fn compare_with_histories(kinds: [DayKind], hints: [(Small, Hint)], mentions_pre
 
   clues = evidence.sorted(clues)
   var possible = List<List<Int>>()
-  for printed in histories(kinds) {
-    for start in -3..printed.size {
-      if hints.all(((step, hint)) => is_true(hint, printed, start + step)) {
-        possible.push(clues.map(clue => printed[start + clue.number - 10]))
+  for history in histories(kinds) {
+    for start in -3..history.size {
+      if hints.all(((step, hint)) => is_true(hint, history, start + step)) {
+        possible.push(clues.map(clue => history[start + clue.number - 10]))
       }
     }
   }

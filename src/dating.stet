@@ -193,7 +193,7 @@ fn date_alone(calendar: Calendar, note: Note) -> Verdict {
   prove every at, issue in calendar.issues {
     if suits(note, issue.day) { histories.could_be_on(calendar, clues, 0, issue.day) }
   } by {
-    prove histories.explains(calendar, History { first: 0, printed: [at] }, clues)
+    prove histories.explains(calendar, History { first: 0, positions: [at] }, clues)
   }
 
   spans = counting.narrow(calendar, clues) else return :undated(:off_calendar)

@@ -1,4 +1,4 @@
-// What the clues mean, in terms of what the paper may really have printed. None of this runs.
+// What the clues mean, in terms of what the paper may really have positions. None of this runs.
 //
 // Nothing here depends on the order of the clues, or on how they're counted. The lemmas show that
 // the counting's `fits` says the same.
@@ -8,20 +8,20 @@ import ./calendar { Calendar }
 import ./days { Day, Span }
 import ./evidence { Clue, can_reach, fits, in_order }
 
-// A stretch of a run: puzzle `first + k` appeared in the issue at position `printed[k]`.
-pub spec data History { first: Int, printed: [Int] }
+// A stretch of a run: puzzle `first + k` appeared in the issue at `positions[k]`.
+pub spec data History { first: Int, positions: [Int] }
 
-pub spec fn History.has(self, number: Int) -> Bool { @first <= number < @first + @printed.size }
+pub spec fn History.has(self, number: Int) -> Bool { @first <= number < @first + @positions.size }
 
 // Returns the position of a puzzle's issue, or -1 if it isn't in this stretch.
 pub spec fn History.at(self, number: Int) -> Int {
-  if @has(number) { @printed[number - @first] } else { -1 }
+  if @has(number) { @positions[number - @first] } else { -1 }
 }
 
 // Each puzzle comes in a later issue than the last one, and no sure issue goes without a puzzle.
-pub spec fn could_happen(calendar: Calendar, printed: [Int]) -> Bool {
-  (every at in printed { 0 <= at < calendar.issues.size }) and every k in 1..printed.size {
-    printed[k - 1] < printed[k] and calendar.sure_between(printed[k - 1], printed[k]) == 0
+pub spec fn could_happen(calendar: Calendar, positions: [Int]) -> Bool {
+  (every at in positions { 0 <= at < calendar.issues.size }) and every k in 1..positions.size {
+    positions[k - 1] < positions[k] and calendar.sure_between(positions[k - 1], positions[k]) == 0
   }
 }
 
@@ -43,7 +43,7 @@ pub spec fn is_true(calendar: Calendar, history: History, clue: Clue) -> Bool {
 }
 
 pub spec fn explains(calendar: Calendar, history: History, clues: [Clue]) -> Bool {
-  could_happen(calendar, history.printed)
+  could_happen(calendar, history.positions)
     and every clue in clues { is_true(calendar, history, clue) }
 }
 
@@ -122,7 +122,7 @@ pub spec fn history_of(calendar: Calendar, clues: [Clue], positions: [Int]) -> H
   claim explains(calendar, result, clues)
   claim every i in 0..clues.size { result.at(clues[i].number) == positions[i] }
 
-  if clues.is_empty() { return History { first: 0, printed: [] } }
+  if clues.is_empty() { return History { first: 0, positions: [] } }
   history_until(calendar, clues, positions, clues.size - 1)
 }
 

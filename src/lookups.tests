@@ -27,14 +27,14 @@ test "clues that conflict have no lookups" {
 }
 
 // What really happened on a day, and what the collector knows of its puzzle.
-type Happened = closed | skipped | printed | surely_printed
+type Happened = closed | skipped | published | surely_published
 type Known = nothing | mention | scan | two_scans | date | three_days | weekday | yesterday
 type Days = [(Happened, Known); 11]
 
 // The puzzle on day `history[n]` is No n. Each history is one way that the paper could have run.
-type Printed = Map<Int, Int>
+type DayByNumber = Map<Int, Int>
 
-fn holds_in(history: Printed, clue: Clue) -> Bool {
+fn holds_in(history: DayByNumber, clue: Clue) -> Bool {
   day = history.get(clue.number) else return false
   match clue.fact {
     :appeared => true
@@ -44,24 +44,24 @@ fn holds_in(history: Printed, clue: Clue) -> Bool {
   }
 }
 
-fn histories_for(calendar: Calendar, clues: [Clue]) -> List<Printed> {
-  var printings: List<List<Int>> = [[]]
+fn histories_for(calendar: Calendar, clues: [Clue]) -> List<DayByNumber> {
+  var choices: List<List<Int>> = [[]]
   for issue in calendar.issues {
-    longer = printings.map(printing => printing + [issue.day])
-    printings = if issue.is_sure { longer } else { printings + longer }
+    longer = choices.map(choice => choice + [issue.day])
+    choices = if issue.is_sure { longer } else { choices + longer }
   }
 
-  printings
+  choices
     .flat_map(
-      printing => List.filled_by(
+      choice => List.filled_by(
         22,
-        first => Map.of_pairs(List.filled_by(printing.size, k => (first + k, printing[k]))),
+        first => Map.of_pairs(List.filled_by(choice.size, k => (first + k, choice[k]))),
       )
     )
     .filter(history => clues.all(clue => holds_in(history, clue)))
 }
 
-fn days_of(possible: [Printed], number: Int) -> List<Int> {
+fn days_of(possible: [DayByNumber], number: Int) -> List<Int> {
   Set.of(possible.map(history => history[number])).keys().sorted()
 }
 
@@ -100,11 +100,11 @@ fn compare_with_model(truth: Days) {
   var calendar = Calendar.new(), clues = List<Clue>(), scans = List<Number>(), number = 10
   for day, (happened, known) in truth {
     if happened is :closed { continue }
-    calendar.add(Issue { day, is_sure: happened is :surely_printed })
+    calendar.add(Issue { day, is_sure: happened is :surely_published })
     if happened is :skipped { continue }
 
     number += 1
-    follows = day > 0 and truth[day - 1].0 is :printed | :surely_printed
+    follows = day > 0 and truth[day - 1].0 is :published | :surely_published
     fact: Fact = match known {
       :nothing => continue
       :date => :dated(Span { first: day, last: day })

@@ -17,7 +17,7 @@ pub data Run {
   paper: Name,
   name: Name = "",  // This is empty for a paper that has no `run` lines.
   schedule: Schedule = Schedule {},
-  solution_lag: Number = 1,  // Puzzle n's solution is printed with puzzle n + solution_lag.
+  solution_lag: Number = 1,  // Puzzle n's solution appears with puzzle n + solution_lag.
   line: Int,
 }
 

@@ -84,7 +84,7 @@ pub proof fn nothing_to_name(calendar: Calendar, clues: [Clue]) {
 }
 
 proof fn true_examples_agree(calendar: Calendar, history: History, a: Clue, b: Clue) {
-  require histories.could_happen(calendar, history.printed), a.number <= b.number
+  require histories.could_happen(calendar, history.positions), a.number <= b.number
   require histories.is_true(calendar, history, a), histories.is_true(calendar, history, b)
   claim not contradict(calendar, a, b)
 

@@ -1,15 +1,15 @@
 // The steps between a history and the positions that fit its clues.
 part of histories
 
-proof fn issues_are_reached(calendar: Calendar, printed: [Int], a: Int, b: Int) {
-  require could_happen(calendar, printed), 0 <= a <= b < printed.size
-  claim can_reach(calendar, printed[a], printed[b], b - a)
+proof fn issues_are_reached(calendar: Calendar, positions: [Int], a: Int, b: Int) {
+  require could_happen(calendar, positions), 0 <= a <= b < positions.size
+  claim can_reach(calendar, positions[a], positions[b], b - a)
 
-  if a < b { issues_are_reached(calendar, printed, a, b - 1) }
+  if a < b { issues_are_reached(calendar, positions, a, b - 1) }
 }
 
 proof fn clue_is_allowed(calendar: Calendar, history: History, clue: Clue) {
-  require could_happen(calendar, history.printed), is_true(calendar, history, clue)
+  require could_happen(calendar, history.positions), is_true(calendar, history, clue)
   claim evidence.allows(calendar, clue, history.at(clue.number))
   claim if clue.fact is :day_after_previous {
     history.at(clue.number - 1) == history.at(clue.number) - 1
@@ -17,7 +17,7 @@ proof fn clue_is_allowed(calendar: Calendar, history: History, clue: Clue) {
 }
 
 pub proof fn clues_follow(calendar: Calendar, history: History, earlier: Clue, later: Clue) {
-  require could_happen(calendar, history.printed), earlier.number <= later.number
+  require could_happen(calendar, history.positions), earlier.number <= later.number
   require is_true(calendar, history, earlier), is_true(calendar, history, later)
   claim evidence.can_follow(
     calendar,
@@ -29,28 +29,28 @@ pub proof fn clues_follow(calendar: Calendar, history: History, earlier: Clue, l
 
   a = earlier.number - history.first
   b = later.number - history.first
-  if a < b { issues_are_reached(calendar, history.printed, a, b - 1) }
+  if a < b { issues_are_reached(calendar, history.positions, a, b - 1) }
 }
 
 // Adds `gap` more puzzles, the last of them at `to`. They take each sure issue on the way.
-spec fn extended(calendar: Calendar, printed: [Int], to: Int, gap: Int) -> [Int] {
+spec fn extended(calendar: Calendar, positions: [Int], to: Int, gap: Int) -> [Int] {
   opaque
 
-  require printed.size > 0 and could_happen(calendar, printed)
-  require can_reach(calendar, printed[printed.size - 1], to, gap)
+  require positions.size > 0 and could_happen(calendar, positions)
+  require can_reach(calendar, positions[positions.size - 1], to, gap)
   decreases to
-  claim result.size == printed.size + gap and result[result.size - 1] == to
-  claim every k in 0..printed.size { result[k] == printed[k] }
+  claim result.size == positions.size + gap and result[result.size - 1] == to
+  claim every k in 0..positions.size { result[k] == positions[k] }
   claim could_happen(calendar, result)
 
-  if gap == 0 { return printed }
-  if gap == 1 { return printed + [to] }
+  if gap == 0 { return positions }
+  if gap == 1 { return positions + [to] }
 
-  if calendar.issues[to - 1].is_sure or to - printed[printed.size - 1] == gap {
-    return extended(calendar, printed, to - 1, gap - 1) + [to]
+  if calendar.issues[to - 1].is_sure or to - positions[positions.size - 1] == gap {
+    return extended(calendar, positions, to - 1, gap - 1) + [to]
   }
 
-  sooner = extended(calendar, printed, to - 1, gap)
+  sooner = extended(calendar, positions, to - 1, gap)
   sooner.with_item_at(sooner.size - 1, to)
 }
 
@@ -59,8 +59,8 @@ spec fn history_until(calendar: Calendar, clues: [Clue], positions: [Int], last:
 
   require in_order(clues), fits(calendar, clues, positions), 0 <= last < clues.size
   decreases last
-  claim could_happen(calendar, result.printed)
-  claim result.first + result.printed.size == clues[last].number + 1
+  claim could_happen(calendar, result.positions)
+  claim result.first + result.positions.size == clues[last].number + 1
   claim every i in 0..=last {
     result.at(clues[i].number) == positions[i]
       and (clues[i].fact is not :day_after_previous
@@ -72,18 +72,18 @@ spec fn history_until(calendar: Calendar, clues: [Clue], positions: [Int], last:
   is_yesterday = clue.fact is :day_after_previous
   if last == 0 {
     if is_yesterday {
-      return History { first: clue.number - 1, printed: [to - 1, to] }
+      return History { first: clue.number - 1, positions: [to - 1, to] }
     }
 
-    return History { first: clue.number, printed: [to] }
+    return History { first: clue.number, positions: [to] }
   }
 
   before = history_until(calendar, clues, positions, last - 1)
   gap = clue.number - clues[last - 1].number
   if gap > 0 and is_yesterday {
-    printed = extended(calendar, before.printed, to - 1, gap - 1) + [to]
-    return History { first: before.first, printed }
+    longer = extended(calendar, before.positions, to - 1, gap - 1) + [to]
+    return History { first: before.first, positions: longer }
   }
 
-  History { first: before.first, printed: extended(calendar, before.printed, to, gap) }
+  History { first: before.first, positions: extended(calendar, before.positions, to, gap) }
 }

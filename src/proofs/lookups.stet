@@ -6,16 +6,17 @@ part of lookups
 spec fn joined(calendar: Calendar, left: History, number: Int, right: History) -> History {
   opaque
 
-  require could_happen(calendar, left.printed), could_happen(calendar, right.printed)
+  require could_happen(calendar, left.positions), could_happen(calendar, right.positions)
   require left.has(number), right.has(number), left.at(number) == right.at(number)
-  claim could_happen(calendar, result.printed)
+  claim could_happen(calendar, result.positions)
   claim every n: Int {
     result.at(n) == if n <= number { left.at(n) } else { right.at(n) }
   }
 
   History {
     first: left.first,
-    printed: left.printed[..number - left.first + 1] + right.printed[number - right.first + 1..],
+    positions: left.positions[..number - left.first + 1]
+      + right.positions[number - right.first + 1..],
   }
 }
 
