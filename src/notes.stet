@@ -189,9 +189,7 @@ pub fn parse(text: Str, runs: [Run]) -> List<Note> {
   if found.is_empty() { return placed }
 
   // A row that has both mistakes is only given the first.
-  found.sort_by(mistake => mistake.line)
-  found.dedup_by(mistake => mistake.line)
-  fail BadFile { name: file_name, mistakes: found }
+  fail BadFile { name: file_name, mistakes: mistakes.one_per_line(found) }
 }
 
 // A run's lag is trusted until one of its rows shows otherwise.

@@ -48,9 +48,7 @@ pub fn parse(text: Str) -> List<Run> {
   }
 
   // A line that can't be read is only given that mistake, since it may be a misspelled `run`.
-  found.append(papers.flat_map(paper => paper.layout_mistakes()))
-  found.sort_by(mistake => mistake.line)
-  found.dedup_by(mistake => mistake.line)
+  found = mistakes.one_per_line(found + papers.flat_map(paper => paper.layout_mistakes()))
 
   var runs = List<Run>()
   for paper in papers {
