@@ -8,7 +8,8 @@ import ./dating { Grounds, RunConflict, Verdict, are_dates_of, are_grounds_of, i
 import ./days
 import ./evidence { Clue, contradict }
 import ./histories
-import ./notes { Note, needs_a_doubtful_lag }
+import ./lags { needs_a_doubtful_lag }
+import ./notes { Note }
 import ./papers { Run }
 import ./plan { Listing, Plan, Scan }
 import ./runs { is_disputed }
@@ -63,7 +64,7 @@ pub type Collection {
       every clue: Clue { not dating.says(note, clue) }
     }
   }
-  claim notes.are_rightly_unplaced(@runs, @notes)
+  claim lags.are_rightly_unplaced(@runs, @notes)
 
   // Rule 8: no scan is dated or moved while a date or a weekday in its own row goes uncounted.
   claim every scan in @plan.scans {
@@ -173,7 +174,7 @@ spec fn stay_put(scans: [Scan], run: Int, low: Int, high: Int) -> Bool {
 
 // What's in a collection's folder, before anything is worked out from it.
 pub type Contents { pub readonly runs: List<Run>, pub readonly notes: List<Note>, listing: Listing }
-  claim notes.files_differ(@notes) and notes.are_rightly_unplaced(@runs, @notes)
+  claim notes.files_differ(@notes) and lags.are_rightly_unplaced(@runs, @notes)
   claim every note in @notes { notes.has_no_stray_solution_day(note) }
 
 pub fn read(folder: io.Folder) -> Contents {
