@@ -2,6 +2,7 @@
 import csv
 import time
 import ./days { Day, Span, Weekdays }
+import ./dittos
 import ./evidence { Number }
 import ./lags
 import ./mistakes { BadFile, BadLine, Mistake }
@@ -115,19 +116,18 @@ pub fn parse(text: Str, runs: [Run]) -> List<Note> {
       }
 
       {
-        if reader.row.any(cell => holds_a_row(cell, separator, runs)) {
-          fail BadLine { message: "a quote takes in another row; is it a ditto mark?" }
+        if dittos.loss_in(reader.row, columns.size, separator, runs) is some(loss) {
+          // Lost cells leave one row's cells to read, and a mistake in those is named first.
+          if loss is :cells {
+            _ = read_note(row_of(columns, reader.row), runs, reader.line)
+          }
+
+          fail BadLine { message: loss.message }
         }
 
-        has_lost_cells =
-          reader.row.size < columns.size and reader.row.any(cell => holds_cells(cell, separator))
-        if not has_lost_cells and reader.row.all(cell => cell.is_blank()) { continue }
+        if reader.row.all(cell => cell.is_blank()) { continue }
 
         note = read_note(row_of(columns, reader.row), runs, reader.line)
-        if has_lost_cells {
-          fail BadLine { message: "a quote takes in other cells; is it a ditto mark?" }
-        }
-
         if note.file is some(file) and not files.add(file) {
           fail BadLine { message: "{file} already has a note" }
         }
@@ -176,23 +176,6 @@ fn read_header(cells: [Text]) -> List<Column?> {
   }
 
   columns
-}
-
-// Two stray quotes make one cell of all that's between them. A comment may have several lines too,
-// but a ditto mark has nothing after it in its own cell, and a row has a cell that names its paper.
-fn holds_a_row(cell: Str, separator: csv.Separator, runs: [Run]) -> Bool {
-  (first_line, some(_)) = cell.cut('\n') else return false
-  if first_line.cut(separator).0.is_blank() { return true }
-
-  cell.has(separator) and cell.lines().any(line => {
-    line.split(separator).any(piece => runs.any(run => is_same_name(run.paper, piece)))
-  })
-}
-
-// Two ditto marks in one row make a cell that begins and ends with the separator.
-fn holds_cells(cell: Str, separator: csv.Separator) -> Bool {
-  (first, some(_)) = cell.cut(separator) else return false
-  first.is_blank() and cell.cut_last(separator).1 is some(last) and last.is_blank()
 }
 
 // A row may leave out its last cells.
