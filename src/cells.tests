@@ -1,5 +1,5 @@
 import ./helpers { span, weekdays }
-import ./notes { header, mistakes_in, notes_in }
+import ./notes_csv { header, mistakes_in, notes_in }
 
 data Gap { at: u8, name_has_space: Bool, cell_has_space: Bool }
 

@@ -10,6 +10,7 @@ import ./evidence { Clue, contradict }
 import ./histories
 import ./lags { needs_a_doubtful_lag }
 import ./notes { Note }
+import ./notes_csv
 import ./papers { Run }
 import ./plan { Listing, Plan, Scan }
 import ./runs { is_disputed }
@@ -186,11 +187,11 @@ pub fn read(folder: io.Folder) -> Contents {
   }
 
   claim if succeeds {
-    last notes.parse returned parsed and identical(parsed, result.notes)
+    last notes_csv.parse returned parsed and identical(parsed, result.notes)
   }
 
   runs = papers.parse(folder.read_text(papers.file_name))
-  all_notes = notes.parse(folder.read_text(notes.file_name), runs)
+  all_notes = notes_csv.parse(folder.read_text(notes.file_name), runs)
   entries = folder.walk("", below => not plan.is_hidden(below))
   listing = Map.of(entries, entry => (entry.name, entry.stat.kind))
   Contents { runs, notes: all_notes, listing }

@@ -1,3 +1,5 @@
+import ./notes_csv
+
 const papers_text = """
   paper Echo
   days mon-sat 1930-03
@@ -12,7 +14,7 @@ const papers_text = """
 fn verdicts(rows: Str) -> Text {
   all_runs = papers.parse(papers_text)
   text = "file,paper,run,number,date,weekday,solution,solution_day\n" + rows.replace(" ", "\n")
-  date_all(all_runs, notes.parse(text, all_runs)).verdicts
+  date_all(all_runs, notes_csv.parse(text, all_runs)).verdicts
     .map(verdict => match verdict {
       :dated(span) => "{days.date_of(span.first).day}-{days.date_of(span.last).day}"
       :undated(why) => "{why}"

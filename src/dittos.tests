@@ -1,4 +1,4 @@
-import ./notes { mistakes_in, notes_in }
+import ./notes_csv { mistakes_in, notes_in }
 
 type Mark = blank | word | ditto | opening_quote | inches | two_lines
 type ColumnAt = Int where 0 <= it <= 3

@@ -1,4 +1,4 @@
-import ./notes { header, mistakes_in, notes_in }
+import ./notes_csv { header, mistakes_in, notes_in }
 
 test "a lone solution is only refused if its own run shows it with another puzzle" {
   rows = "a,Echo,,,,,9\nb,Echo,,10,,,9\nc,Courier,daily,15,,,9\nd,Echo,,10,,,4\n"

@@ -1,12 +1,7 @@
-// Reads notes.csv, which has a row for each scan, and for each dated example that has no scan.
-import csv
-import ./cells
+// What a row of notes.csv says. There's one for each scan, and each dated example that has no scan.
 import ./days { Day, Span, Weekdays }
-import ./dittos
 import ./evidence { Number }
-import ./lags
-import ./mistakes { BadFile, BadLine, Mistake }
-import ./papers { Run }
+import ./papers
 
 pub const file_name = "notes.csv"
 
@@ -76,63 +71,6 @@ pub spec fn has_no_stray_solution_day(note: Note) -> Bool {
   if note.run is none or note.solution_day is none { return true }
 
   note.solution is not none and note.place is not :unknown
-}
-
-pub fn parse(text: Str, runs: [Run]) -> List<Note> {
-  claim if succeeds { files_differ(result) }
-  claim if succeeds { lags.are_rightly_unplaced(runs, result) }
-  claim if succeeds {
-    every note in result { has_no_stray_solution_day(note) }
-  }
-
-  claim if succeeds {
-    every note in result { note.place is :unplaced(_) or lags.agrees_with(result, note) }
-  }
-
-  separator = csv.guess_separator(text.cut('\n').0)
-  var reader = csv.reader(text, separator)
-  var notes = List<Note>(), found = List<Mistake>(), files = Set<Text>()
-  {
-    if not reader.next() { fail BadLine { message: "expected a row of column names" } }
-    columns = cells.read_header(reader.row)
-    while reader.next() {
-      invariant every earlier in notes { earlier.place is not :unplaced(_) }
-      invariant every earlier in notes { has_no_stray_solution_day(earlier) }
-      invariant files_differ(notes)
-      invariant every earlier in notes {
-        if earlier.file is some(file) { files.has(file) }
-      }
-
-      {
-        if dittos.loss_in(reader.row, columns.size, separator, runs) is some(loss) {
-          // Lost cells leave one row's cells to read, and a mistake in those is named first.
-          if loss is :cells { _ = cells.read_note(columns, reader.row, runs, reader.line) }
-
-          fail BadLine { message: loss.message }
-        }
-
-        if reader.row.all(cell => cell.is_blank()) { continue }
-
-        note = cells.read_note(columns, reader.row, runs, reader.line)
-        if note.file is some(file) and not files.add(file) {
-          fail BadLine { message: "{file} already has a note" }
-        }
-
-        notes.push(note)
-      } catch e {
-        found.push(Mistake { line: reader.line, message: e.message })
-      }
-    }
-  } catch e {
-    found.push(match e {
-      BadLine(bad) => Mistake { line: reader.line, message: bad.message }
-      csv.ParseError(bad) => Mistake { line: bad.line, message: "{bad.kind.message()}" }
-    })
-  }
-
-  if not found.is_empty() { fail BadFile { name: file_name, mistakes: found } }
-
-  lags.judge(notes, runs)
 }
 
 // Case is ignored because some disks ignore it.
