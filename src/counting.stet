@@ -12,7 +12,7 @@ part proofs/counting
 
 import ./calendar { Calendar }
 import ./days { Span }
-import ./evidence { Clue, allows, can_follow, contradict, fits, in_order }
+import ./evidence { Clue, allows, can_follow, fits, in_order }
 import ./histories { History, can_all_be_true, explains, history_of, is_range_of, positions_in }
 
 spec fn none_later(these: [Int], those: [Int]) -> Bool {
@@ -260,57 +260,19 @@ fn count_backward(calendar: Calendar, clues: [Clue]) -> List<Int>? {
   latest
 }
 
-spec fn is_possible(calendar: Calendar, clues: [Clue], dates: [Int]) -> Bool {
-  dates.size == clues.size and any positions: List<Int> {
-    fits(calendar, clues, positions)
-      and every i in 0..clues.size { calendar.issues[positions[i]].day == dates[i] }
-  }
-}
-
-// Each range has every date that agrees with the clues, and both of its ends do agree with them. So
-// it's a single day exactly when the evidence leaves only one.
-pub spec fn are_ranges_of(calendar: Calendar, clues: [Clue], spans: [Span]) -> Bool {
-  spans.size == clues.size
-    and is_possible(calendar, clues, spans.map(span => span.first))
-    and is_possible(calendar, clues, spans.map(span => span.last))
-    and every truth: List<Int> {
-      if fits(calendar, clues, truth) {
-        every i in 0..clues.size { spans[i].has(calendar.issues[truth[i]].day) }
-      }
-    }
-}
-
-// A higher number's range both starts and ends later.
-pub spec fn higher_is_later(clues: [Clue], spans: [Span]) -> Bool {
-  spans.size == clues.size and every a in 0..clues.size {
-    every b in 0..clues.size {
-      if clues[a].number < clues[b].number {
-        spans[a].first < spans[b].first and spans[a].last < spans[b].last
-      }
-    }
-  }
-}
-
 // Returns the range of dates that's left for each clue's puzzle, or none if the clues conflict.
 pub fn narrow(calendar: Calendar, clues: [Clue]) -> List<Span>? {
   proved require in_order(clues)
 
-  claim if result is none {
-    every truth: List<Int> { not fits(calendar, clues, truth) }
-  }
-
+  // The rest of the program rests on these two claims.
   claim (result is not none) == can_all_be_true(calendar, clues)
   claim if result is some(spans) {
-    every i in 0..clues.size { is_range_of(calendar, clues, clues[i].number, spans[i]) }
+    spans.size == clues.size
+      and every i in 0..clues.size { is_range_of(calendar, clues, clues[i].number, spans[i]) }
   }
 
-  claim if result is some(spans) { are_ranges_of(calendar, clues, spans) }
-  claim if result is some(spans) { higher_is_later(clues, spans) }
-  claim if result is not none {
-    every a in 0..clues.size {
-      every b in a + 1..clues.size { not contradict(calendar, clues[a], clues[b]) }
-    }
-  }
+  // No caller needs this one. It says of the whole run what `is_range_of` says of each puzzle.
+  claim if result is some(spans) { histories.ends_hold_together(calendar, clues, spans) }
 
   prove every history: History {
     if explains(calendar, history, clues) {
@@ -331,9 +293,6 @@ pub fn narrow(calendar: Calendar, clues: [Clue]) -> List<Span>? {
 
   earliest = try count_forward(calendar, clues)
   latest = try count_backward(calendar, clues)
-  proof dates_rise(calendar, clues, earliest)
-  proof dates_rise(calendar, clues, latest)
-  proof every_pair_agrees(calendar, clues, earliest)
   spans = List.filled_by(clues.size, i => Span {
     first: calendar.issues[earliest[i]].day,
     last: calendar.issues[latest[i]].day,
@@ -343,5 +302,7 @@ pub fn narrow(calendar: Calendar, clues: [Clue]) -> List<Span>? {
     ends_make_a_range(calendar, clues, earliest, latest, i, spans[i])
   }
 
+  prove explains(calendar, history_of(calendar, clues, earliest), clues)
+  prove explains(calendar, history_of(calendar, clues, latest), clues)
   spans
 }

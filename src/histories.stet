@@ -75,6 +75,19 @@ pub spec fn could_be_on(calendar: Calendar, clues: [Clue], number: Int, day: Day
   }
 }
 
+// One history has every clue's puzzle on the first day of its span, and one has each on the last.
+pub spec fn ends_hold_together(calendar: Calendar, clues: [Clue], spans: [Span]) -> Bool {
+  could_all_be_on(calendar, clues, spans.map(span => span.first))
+    and could_all_be_on(calendar, clues, spans.map(span => span.last))
+}
+
+spec fn could_all_be_on(calendar: Calendar, clues: [Clue], dates: [Day]) -> Bool {
+  dates.size == clues.size and any history: History {
+    explains(calendar, history, clues)
+      and every i, clue in clues { day_in(calendar, history, clue.number) == dates[i] }
+  }
+}
+
 // The clues leave this puzzle only one day.
 pub spec fn is_exact(calendar: Calendar, clues: [Clue], number: Int) -> Bool {
   opaque

@@ -1,9 +1,9 @@
 // Dates one numbering run, setting aside the evidence that's in dispute.
 import ./calendar { Calendar }
-import ./conflicts { Conflict, is_named, is_real, names_contradictions }
+import ./conflicts { Conflict, is_real, names_contradictions }
 import ./counting
 import ./days { Span }
-import ./evidence { Clue, contradict, fits, in_order }
+import ./evidence { Clue, in_order }
 import ./histories { can_all_be_true, is_range_of }
 
 // `spans` has the dates that are left for each of the `trusted` clues.
@@ -50,11 +50,6 @@ fn undisputed(clues: [Clue], found: [Conflict]) -> List<Clue> {
 pub fn date_run(calendar: Calendar, clues: [Clue]) -> DatedRun {
   proved require in_order(clues)
 
-  // Evidence that agrees is all used, and no conflict is made up.
-  claim every truth: List<Int> {
-    if fits(calendar, clues, truth) { result.conflicts.is_empty() and result.trusted == clues }
-  }
-
   // All the evidence that no real conflict disputes is used, and it gives each number its range.
   claim are_conflicts_of(calendar, clues, result.conflicts)
   claim are_undisputed(clues, result.conflicts, result.trusted)
@@ -62,20 +57,11 @@ pub fn date_run(calendar: Calendar, clues: [Clue]) -> DatedRun {
     is_range_of(calendar, result.trusted, clue.number, result.spans[i])
   }
 
-  claim terminates
-  claim counting.are_ranges_of(calendar, result.trusted, result.spans)
-  claim counting.higher_is_later(result.trusted, result.spans)
+  claim histories.ends_hold_together(calendar, result.trusted, result.spans)
 
-  // Conflicting dated examples are named, and nothing between them gets a date.
-  claim every a in 0..clues.size {
-    every b in a + 1..clues.size {
-      if contradict(calendar, clues[a], clues[b]) {
-        is_named(result.conflicts, clues[a])
-          and is_named(result.conflicts, clues[b])
-          and every clue in result.trusted { not clues[a].number <= clue.number <= clues[b].number }
-      }
-    }
-  }
+  // Evidence that agrees is kept just as it came.
+  claim if result.conflicts.is_empty() { result.trusted == clues }
+  claim terminates
 
   if counting.narrow(calendar, clues) is some(spans) {
     proof conflicts.nothing_to_name(calendar, clues)

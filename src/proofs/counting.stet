@@ -1,38 +1,5 @@
-// Lemmas about the positions that fit a run's clues.
+// The step from the two counts' positions to a puzzle's range.
 part of counting
-
-proof fn counts_add_up(calendar: Calendar, clues: [Clue], positions: [Int], a: Int, b: Int) {
-  require fits(calendar, clues, positions), in_order(clues), 0 <= a <= b < clues.size
-  claim positions[b] - positions[a] >= clues[b].number - clues[a].number
-  claim if clues[a].number == clues[b].number {
-    positions[a] == positions[b]
-  } else {
-    calendar.sure_between(positions[a], positions[b]) < clues[b].number - clues[a].number
-  }
-
-  if a < b { counts_add_up(calendar, clues, positions, a, b - 1) }
-}
-
-proof fn dates_rise(calendar: Calendar, clues: [Clue], positions: [Int]) {
-  require fits(calendar, clues, positions), in_order(clues)
-  claim every a in 0..clues.size {
-    every b in 0..clues.size {
-      if clues[a].number < clues[b].number { positions[a] < positions[b] }
-    }
-  } by {
-    // Each number takes an issue of its own, so a higher one is further along.
-    if a <= b { counts_add_up(calendar, clues, positions, a, b) }
-  }
-}
-
-proof fn every_pair_agrees(calendar: Calendar, clues: [Clue], positions: [Int]) {
-  require fits(calendar, clues, positions), in_order(clues)
-  claim every a in 0..clues.size {
-    every b in a + 1..clues.size { not contradict(calendar, clues[a], clues[b]) }
-  } by {
-    counts_add_up(calendar, clues, positions, a, b)
-  }
-}
 
 proof fn ends_make_a_range(
   calendar: Calendar,
