@@ -24,7 +24,7 @@ spec fn is_advice_on(schedule: Schedule, all_notes: [Note], run: Int, advice: Ad
         and match advice {
           :look_up(chosen) => lookups.are_lookups_for(calendar, clues, scans, chosen)
           :settle_conflict(found) => every miscount in found {
-            miscounts.is_real(calendar, clues, miscount)
+            miscounts.is_real_miscount(calendar, clues, miscount)
           }
         }
     }

@@ -41,7 +41,7 @@ pub spec fn conflict_with_none_to_spare(calendar: Calendar, clues: [Clue]) -> Bo
 
 // A conflict isn't made up. It names some of these clues, each of which has a part in it, and it
 // only puts in doubt the numbers from the lowest of them to the highest.
-pub spec fn is_real(calendar: Calendar, clues: [Clue], conflict: Conflict) -> Bool {
+pub spec fn is_real_conflict(calendar: Calendar, clues: [Clue], conflict: Conflict) -> Bool {
   opaque
   named = conflict.clues
   named.size > 0
@@ -64,7 +64,7 @@ fn Example.span(self) -> Span {
 
 fn Example.has_issue(self) -> Bool { @first <= @last }
 
-spec fn is_placed(calendar: Calendar, example: Example) -> Bool {
+spec fn has_right_positions(calendar: Calendar, example: Example) -> Bool {
   :dated(span) = example.clue.fact else return false
   0 <= example.first <= calendar.issues.size
     and -1 <= example.last < calendar.issues.size
@@ -76,7 +76,9 @@ spec fn is_placed(calendar: Calendar, example: Example) -> Bool {
 
 fn example_of(calendar: Calendar, clue: Clue) -> Example? {
   claim (result is not none) == (clue.fact is :dated(_))
-  claim if result is some(example) { example.clue == clue and is_placed(calendar, example) }
+  claim if result is some(example) {
+    example.clue == clue and has_right_positions(calendar, example)
+  }
 
   :dated(span) = clue.fact else return none
   Example { clue, first: calendar.first_from(span.first), last: calendar.last_until(span.last) }
@@ -125,9 +127,10 @@ fn between(earlier: Clue, later: Clue) -> Conflict {
 }
 
 spec fn are_examples(calendar: Calendar, examples: [Example]) -> Bool {
-  (every example in examples { is_placed(calendar, example) }) and every a in 0..examples.size {
-    every b in a..examples.size { examples[a].clue.number <= examples[b].clue.number }
-  }
+  (every example in examples { has_right_positions(calendar, example) })
+    and every a in 0..examples.size {
+      every b in a..examples.size { examples[a].clue.number <= examples[b].clue.number }
+    }
 }
 
 spec fn is_contradicted(calendar: Calendar, examples: [Example], at: Int) -> Bool {
@@ -157,7 +160,7 @@ fn widest_conflict(calendar: Calendar, examples: [Example], at: Int) -> Conflict
   proved require are_examples(calendar, examples)
   claim if result is some(conflict) {
     answers_for(calendar, examples, at, conflict)
-      and is_real(calendar, examples.map(example => example.clue), conflict)
+      and is_real_conflict(calendar, examples.map(example => example.clue), conflict)
   } else {
     not is_contradicted(calendar, examples, at)
   }
@@ -185,14 +188,14 @@ fn widest_conflict(calendar: Calendar, examples: [Example], at: Int) -> Conflict
 pub fn among_examples(calendar: Calendar, clues: [Clue]) -> List<Conflict> {
   proved require in_order(clues)
   claim names_contradictions(calendar, clues, result)
-  claim every conflict in result { is_real(calendar, clues, conflict) }
+  claim every conflict in result { is_real_conflict(calendar, clues, conflict) }
 
   examples = examples_in(calendar, clues)
   spec dated = examples.map(example => example.clue)
   var found = Set<Conflict>()
   for at, example in examples {
     invariant every conflict: Conflict {
-      if found.has(conflict) { is_real(calendar, dated, conflict) }
+      if found.has(conflict) { is_real_conflict(calendar, dated, conflict) }
     }
 
     invariant every done in 0..at {
@@ -309,7 +312,7 @@ fn culprits(calendar: Calendar, clues: [Clue]) -> List<Clue> {
 pub fn among_neighbors(calendar: Calendar, clues: [Clue]) -> List<Conflict> {
   proved require in_order(clues)
 
-  claim every conflict in result { is_real(calendar, clues, conflict) }
+  claim every conflict in result { is_real_conflict(calendar, clues, conflict) }
   claim result.is_empty() == can_all_be_true(calendar, clues)
 
   var found = List<Conflict>(), start = 0

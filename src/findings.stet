@@ -107,7 +107,7 @@ pub fn ranges_by(calendar: Calendar, clues: [Clue]) -> Ranges? {
 }
 
 // A dated example that's on no line of the notes.
-pub fn example(number: Number, first: Day, last: Day) -> Clue {
+pub fn dated_clue(number: Number, first: Day, last: Day) -> Clue {
   Clue { number, fact: :dated(Span { first, last }), line: 0 }
 }
 
@@ -133,7 +133,7 @@ fn allowed_days(calendar: Calendar, clues: [Clue], number: Number, range: Span) 
     prove are_rising(found + [range.last])
     if found.size == max_listed_days { return none }
 
-    later = ranges_by(calendar, clues + [example(number, day + 1, range.last)])
+    later = ranges_by(calendar, clues + [dated_clue(number, day + 1, range.last)])
       else panic("the last day of a range is allowed")
     day = later[number].first
     found.push(day)
@@ -153,7 +153,8 @@ fn finding_on(
   claim result.day == day and can_all_be_true(calendar, noting(clues, number, day))
   claim result.settles == open.count(scan => becomes_exact(calendar, clues, number, day, scan))
 
-  ranges = ranges_by(calendar, clues + [example(number, day, day)]) else panic("the day is allowed")
+  ranges =
+    ranges_by(calendar, clues + [dated_clue(number, day, day)]) else panic("the day is allowed")
   Finding { day, settles: open.count(scan => ranges[scan].is_one_day()) }
 }
 

@@ -172,12 +172,12 @@ fn clues_for(stretch: Stretch, clues: [Clue], ranges: Ranges) -> List<Clue> {
   var start = 0, end = clues.size, ends = List<Clue>()
   if stretch.after is some(low) {
     start = clues.partition_point(clue => clue.number <= low)
-    ends.push(findings.example(low, ranges[low].first, ranges[low].last))
+    ends.push(findings.dated_clue(low, ranges[low].first, ranges[low].last))
   }
 
   if stretch.before is some(high) {
     end = clues.partition_point(clue => clue.number <= high)
-    ends.push(findings.example(high, ranges[high].first, ranges[high].last))
+    ends.push(findings.dated_clue(high, ranges[high].first, ranges[high].last))
   }
 
   clues[start..end] + ends

@@ -7,7 +7,7 @@ import ./evidence { Clue, Number }
 import ./histories { History, can_all_be_true }
 
 // An example that's dated to one day, on which its run may have published.
-pub data Example { number: Number, day: Day, line: Int }
+pub data Anchor { number: Number, day: Day, line: Int }
 
 pub type Fault =
   | two_dates
@@ -15,18 +15,18 @@ pub type Fault =
   | short(Int)  // There are this many fewer publishing days between them than numbers.
   | over(Int)   // There are this many more sure days between them than numbers.
 
-pub data Miscount { earlier: Example, later: Example, fault: Fault }
+pub data Miscount { earlier: Anchor, later: Anchor, fault: Fault }
 
-spec fn Example.clue(self) -> Clue {
+spec fn Anchor.clue(self) -> Clue {
   Clue { number: @number, fact: :dated(Span { first: @day, last: @day }), line: @line }
 }
 
-spec fn has_issue(calendar: Calendar, example: Example) -> Bool {
-  any issue in calendar.issues { issue.day == example.day }
+spec fn is_on_calendar(calendar: Calendar, anchor: Anchor) -> Bool {
+  any issue in calendar.issues { issue.day == anchor.day }
 }
 
 // Whether this is wrong with two examples, counting the days and the numbers strictly between them.
-spec fn is_fault_of(calendar: Calendar, earlier: Example, later: Example, fault: Fault) -> Bool {
+spec fn is_fault_of(calendar: Calendar, earlier: Anchor, later: Anchor, fault: Fault) -> Bool {
   numbers = later.number - earlier.number - 1
   are_in_order = earlier.number < later.number and earlier.day < later.day
   match fault {
@@ -43,7 +43,7 @@ spec fn is_fault_of(calendar: Calendar, earlier: Example, later: Example, fault:
 }
 
 // Both examples are among the clues, they can't both be right, and the fault says why.
-pub spec fn is_real(calendar: Calendar, clues: [Clue], miscount: Miscount) -> Bool {
+pub spec fn is_real_miscount(calendar: Calendar, clues: [Clue], miscount: Miscount) -> Bool {
   opaque
   (earlier, later) = (miscount.earlier, miscount.later)
   clues.has(earlier.clue())
@@ -52,20 +52,20 @@ pub spec fn is_real(calendar: Calendar, clues: [Clue], miscount: Miscount) -> Bo
     and is_fault_of(calendar, earlier, later, miscount.fault)
 }
 
-fn example_of(calendar: Calendar, clue: Clue) -> Example? {
-  claim if result is some(example) { example.clue() == clue and has_issue(calendar, example) }
+fn anchor_of(calendar: Calendar, clue: Clue) -> Anchor? {
+  claim if result is some(anchor) { anchor.clue() == clue and is_on_calendar(calendar, anchor) }
 
   :dated(span) = clue.fact else return none
   may_publish = calendar.first_from(span.first) <= calendar.last_until(span.last)
   if not (span.is_one_day() and may_publish) { return none }
 
-  Example { number: clue.number, day: span.first, line: clue.line }
+  Anchor { number: clue.number, day: span.first, line: clue.line }
 }
 
-fn fault_between(calendar: Calendar, earlier: Example, later: Example) -> Fault? {
+fn fault_between(calendar: Calendar, earlier: Anchor, later: Anchor) -> Fault? {
   proved require earlier.number <= later.number,
-    has_issue(calendar, earlier),
-    has_issue(calendar, later)
+    is_on_calendar(calendar, earlier),
+    is_on_calendar(calendar, later)
   claim if result is some(fault) { is_fault_of(calendar, earlier, later, fault) }
   claim (result is none) == can_all_be_true(calendar, [earlier.clue(), later.clue()])
 
@@ -88,15 +88,15 @@ fn fault_between(calendar: Calendar, earlier: Example, later: Example) -> Fault?
 }
 
 pub fn find(calendar: Calendar, clues: [Clue]) -> List<Miscount> {
-  claim every miscount in result { is_real(calendar, clues, miscount) }
+  claim every miscount in result { is_real_miscount(calendar, clues, miscount) }
 
-  examples = clues
-    .filter_map(clue => example_of(calendar, clue))
-    .sorted_by(example => (example.number, example.day, example.line))
+  anchors = clues
+    .filter_map(clue => anchor_of(calendar, clue))
+    .sorted_by(anchor => (anchor.number, anchor.day, anchor.line))
 
   var found = List<Miscount>()
-  for at in 1..examples.size {
-    (earlier, later) = (examples[at - 1], examples[at])
+  for at in 1..anchors.size {
+    (earlier, later) = (anchors[at - 1], anchors[at])
     if fault_between(calendar, earlier, later) is some(fault) {
       found.push(Miscount { earlier, later, fault })
     }

@@ -8,7 +8,7 @@ import ./days
 import ./evidence { Clue }
 import ./links
 import ./lookups { Lookup }
-import ./miscounts { Example, Miscount }
+import ./miscounts { Anchor, Miscount }
 import ./notes
 import ./papers { Run }
 import ./plan { Hold, Scan }
@@ -249,9 +249,9 @@ fn describe_miscount(miscount: Miscount) -> Text {
     :over(count) => "the calendar is {count} over"
   }
 
-  "{describe_example(miscount.earlier)} to {describe_example(miscount.later)}: {fault}"
+  "{describe_anchor(miscount.earlier)} to {describe_anchor(miscount.later)}: {fault}"
 }
 
-fn describe_example(example: Example) -> Text {
-  "No {example.number} ({days.date_of(example.day)}, line {example.line})"
+fn describe_anchor(anchor: Anchor) -> Text {
+  "No {anchor.number} ({days.date_of(anchor.day)}, line {anchor.line})"
 }

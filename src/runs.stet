@@ -1,6 +1,6 @@
 // Dates one numbering run, setting aside the evidence that's in dispute.
 import ./calendar { Calendar }
-import ./conflicts { Conflict, is_real, names_contradictions }
+import ./conflicts { Conflict, is_real_conflict, names_contradictions }
 import ./counting
 import ./days { Span }
 import ./evidence { Clue, in_order }
@@ -30,7 +30,7 @@ pub spec fn are_undisputed(clues: [Clue], found: [Conflict], trusted: [Clue]) ->
 // the examples that contradict each other.
 pub spec fn are_conflicts_of(calendar: Calendar, clues: [Clue], found: [Conflict]) -> Bool {
   found.is_empty() == can_all_be_true(calendar, clues)
-    and (every conflict in found { is_real(calendar, clues, conflict) })
+    and (every conflict in found { is_real_conflict(calendar, clues, conflict) })
     and names_contradictions(calendar, clues, found)
 }
 

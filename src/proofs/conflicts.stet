@@ -8,7 +8,7 @@ proof fn counts_by_position(issues: [Issue], low: Int, high: Int, first: Int, en
 }
 
 proof fn contradictions_clash(calendar: Calendar, earlier: Example, later: Example) {
-  require is_placed(calendar, earlier), is_placed(calendar, later)
+  require has_right_positions(calendar, earlier), has_right_positions(calendar, later)
   require earlier.clue.number <= later.clue.number
   claim clash(calendar, earlier, later) == contradict(calendar, earlier.clue, later.clue)
 
@@ -43,7 +43,7 @@ proof fn sure_by_position(calendar: Calendar, low: Int, high: Int, after: Int, b
 }
 
 proof fn stray_example_conflicts(calendar: Calendar, example: Example) {
-  require is_placed(calendar, example), not example.has_issue()
+  require has_right_positions(calendar, example), not example.has_issue()
   claim conflict_with_none_to_spare(calendar, [example.clue])
 }
 

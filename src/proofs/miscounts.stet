@@ -1,8 +1,10 @@
-// Lemmas about two dated examples.
+// A lemma about two anchors.
 part of miscounts
 
-proof fn two_agree(calendar: Calendar, earlier: Example, later: Example) {
-  require earlier.number <= later.number, has_issue(calendar, earlier), has_issue(calendar, later)
+proof fn two_agree(calendar: Calendar, earlier: Anchor, later: Anchor) {
+  require earlier.number <= later.number,
+    is_on_calendar(calendar, earlier),
+    is_on_calendar(calendar, later)
   claim every from, a in calendar.issues {
     every to, b in calendar.issues {
       if a.day == earlier.day and b.day == later.day {
