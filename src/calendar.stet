@@ -1,4 +1,6 @@
 // A numbering run's publishing calendar.
+part proofs/calendar
+
 import ./days { Day, Span, Weekdays }
 
 // A day on which a puzzle may have appeared. If it `is_sure`, then one did.

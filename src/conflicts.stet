@@ -1,7 +1,7 @@
 // Finds the clues that can't all be true.
 part proofs/conflicts
 
-import ./calendar { Calendar, Issue }
+import ./calendar { Calendar, counts_between }
 import ./counting { agree }
 import ./days { Span }
 import ./evidence { Clue, Number, allows, can_follow, contradict, in_order }

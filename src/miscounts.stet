@@ -1,7 +1,7 @@
 // Finds where the count goes wrong in a run with a conflict, by comparing neighboring examples.
 part proofs/miscounts
 
-import ./calendar { Calendar }
+import ./calendar { Calendar, counts_between }
 import ./days { Day, Span }
 import ./evidence { Clue, Number }
 import ./histories { History, can_all_be_true }

@@ -1,12 +1,6 @@
 // Lemmas about the search for conflicts.
 part of conflicts
 
-proof fn counts_by_position(issues: [Issue], low: Int, high: Int, first: Int, end: Int) {
-  require 0 <= first <= issues.size, 0 <= end <= issues.size
-  require every at, issue in issues { (first <= at < end) == (low <= issue.day <= high) }
-  claim issues.count(issue => low <= issue.day <= high) == max(end - first, 0)
-}
-
 proof fn contradictions_clash(calendar: Calendar, earlier: Example, later: Example) {
   require has_right_positions(calendar, earlier), has_right_positions(calendar, later)
   require earlier.clue.number <= later.clue.number
@@ -24,22 +18,11 @@ proof fn contradictions_clash(calendar: Calendar, earlier: Example, later: Examp
         and allows(calendar, later.clue, to)
         and can_follow(calendar, earlier.clue, from, later.clue, to))
   } else {
-    counts_by_position(
-      calendar.issues,
-      earlier.span().first,
-      later.span().last,
-      earlier.first,
-      later.last + 1,
-    )
-    sure_by_position(calendar, earlier.span().last, later.span().first, earlier.last, later.first)
+    // The issues from one date through the other, and then those between the two.
+    (first, second) = (earlier.span(), later.span())
+    counts_between(calendar, first.first - 1, second.last + 1, earlier.first - 1, later.last + 1)
+    counts_between(calendar, first.last, second.first, earlier.last, later.first)
   }
-}
-
-proof fn sure_by_position(calendar: Calendar, low: Int, high: Int, after: Int, before: Int) {
-  require -1 <= after < calendar.issues.size, 0 <= before <= calendar.issues.size
-  require every at, issue in calendar.issues { (after < at < before) == (low < issue.day < high) }
-  claim calendar.issues.count(issue => issue.is_sure and low < issue.day < high)
-    == calendar.sure_between(after, before)
 }
 
 proof fn stray_example_conflicts(calendar: Calendar, example: Example) {

@@ -25,11 +25,3 @@ proof fn two_agree(calendar: Calendar, earlier: Anchor, later: Anchor) {
     }
   }
 }
-
-proof fn counts_between(calendar: Calendar, low: Int, high: Int, after: Int, before: Int) {
-  require -1 <= after < before <= calendar.issues.size
-  require every at, issue in calendar.issues { (after < at < before) == (low < issue.day < high) }
-  claim calendar.issues.count(issue => low < issue.day < high) == before - after - 1
-  claim calendar.issues.count(issue => issue.is_sure and low < issue.day < high)
-    == calendar.sure_between(after, before)
-}
