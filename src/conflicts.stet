@@ -102,7 +102,7 @@ fn clash(calendar: Calendar, earlier: Example, later: Example) -> Bool {
   gap = later.clue.number - earlier.clue.number
   if gap == 0 or earlier.first + gap > later.last { return clash_closely(calendar, earlier, later) }
 
-  calendar.sure_between(earlier.last, later.first) >= gap
+  has_too_many_sure_issues(calendar, earlier, later, gap)
 }
 
 // The rare case, kept out of the loop over all the pairs: one number, or seemingly too few issues.
@@ -116,10 +116,32 @@ fn clash_closely(calendar: Calendar, earlier: Example, later: Example) -> Bool {
     return earlier.span().last < later.span().first or later.span().last < earlier.span().first
   }
 
-  // An example that falls on no issue doesn't take one from the numbers between.
-  later.last - earlier.first + 1 < gap - 1 + Int(earlier.has_issue()) + Int(later.has_issue())
-    or later.span().last <= earlier.span().first
-    or calendar.sure_between(earlier.last, later.first) >= gap
+  // If both examples fall on an issue, they only get here with too few. One that falls on none
+  // needs less room, so the pair can pass that test and still fail one of the others.
+  has_too_few_issues(earlier, later, gap)
+    or are_out_of_order(earlier, later)
+    or has_too_many_sure_issues(calendar, earlier, later, gap)
+}
+
+// An example that falls on no issue doesn't take one from the numbers between.
+fn has_too_few_issues(earlier: Example, later: Example, gap: Int) -> Bool {
+  needed = gap - 1 + Int(earlier.has_issue()) + Int(later.has_issue())
+  later.last - earlier.first + 1 < needed
+}
+
+// Two dates in one break have the same positions, so only the days can show their order.
+fn are_out_of_order(earlier: Example, later: Example) -> Bool {
+  later.span().last <= earlier.span().first
+}
+
+// Each sure issue between the two dates needs one of the `gap - 1` puzzles between the numbers.
+fn has_too_many_sure_issues(
+  calendar: Calendar,
+  earlier: Example,
+  later: Example,
+  gap: Int,
+) -> Bool {
+  calendar.sure_between(earlier.last, later.first) >= gap
 }
 
 fn between(earlier: Clue, later: Clue) -> Conflict {

@@ -4,6 +4,9 @@
 // evidence rules out where it is. So if it comes to rest, no puzzle can be any earlier, and the
 // positions agree with all the evidence. Counting backward is its mirror image.
 //
+// A clue moves its neighbor in one of two ways. If they're too close to leave an issue for each
+// number between them, it pushes the neighbor away. If they're so far apart that a sure issue
+// between them would have no puzzle, it pulls the neighbor after it.
 //
 // Two hints that don't suit a complete calendar move each other along it a week at a time, perhaps
 // to its end, and mustn't carry the whole run with them each week. So a count spreads out both ways
@@ -39,10 +42,24 @@ spec fn fits_between(
 // Whether there's too much room between two positions for these clues' puzzles to be at them.
 fn too_far(calendar: Calendar, earlier: Clue, from: Int, later: Clue, to: Int) -> Bool {
   gap = later.number - earlier.number
-  back = if gap > 0 and later.fact is :day_after_previous { 1 } else { 0 }
-  if gap == back { return to - from > gap }
 
-  calendar.sure_between(from, to - back) >= gap - back
+  // A "yesterday" puts the puzzle before its own in the issue before, even if that isn't a sure
+  // one. So the count only has to get that far, which is one number and one position sooner.
+  steps_back = if gap > 0 and later.fact is :day_after_previous { 1 } else { 0 }
+  (gap_to_goal, goal) = (gap - steps_back, to - steps_back)
+
+  // One puzzle can't be in two issues, however few sure ones lie between them.
+  is_same_puzzle = gap_to_goal == 0
+  if is_same_puzzle { return goal > from }
+
+  // Each sure issue on the way needs one of the `gap_to_goal - 1` puzzles between.
+  calendar.sure_between(from, goal) >= gap_to_goal
+}
+
+// How many more issues lie between two positions than the clues' numbers need. With none to spare
+// they can't be too far apart, so neither clue is ever pulled further than this.
+fn spare_issues(earlier: Clue, from: Int, later: Clue, to: Int) -> Int {
+  to - (later.number - earlier.number) - from
 }
 
 // Returns the first position, from `from` on, that isn't too far before the later clue's.
@@ -58,8 +75,8 @@ fn first_in_reach(calendar: Calendar, earlier: Clue, from: Int, later: Clue, to:
   if not too_far(calendar, earlier, from, later, to) { return from }
 
   // The move is usually short, so this only searches as far as the clue could go.
-  room = to - (later.number - earlier.number) - from
-  from + room.partition_point(step => too_far(calendar, earlier, from + step, later, to))
+  longest_pull = spare_issues(earlier, from, later, to)
+  from + longest_pull.partition_point(step => too_far(calendar, earlier, from + step, later, to))
 }
 
 // Returns the last position, up to `to`, that isn't too far after the earlier clue's.
@@ -74,8 +91,8 @@ fn last_in_reach(calendar: Calendar, earlier: Clue, from: Int, later: Clue, to: 
 
   if not too_far(calendar, earlier, from, later, to) { return to }
 
-  room = to - (later.number - earlier.number) - from
-  to - room.partition_point(step => too_far(calendar, earlier, from, later, to - step))
+  longest_pull = spare_issues(earlier, from, later, to)
+  to - longest_pull.partition_point(step => too_far(calendar, earlier, from, later, to - step))
 }
 
 // Returns the first position that the clue allows, from this one on.
@@ -150,9 +167,11 @@ fn count_forward(calendar: Calendar, clues: [Clue]) -> List<Int>? {
       (clue, next) = (clues[start - 1], clues[start])
       from = first_in_reach(calendar, clue, earliest[start - 1], next, earliest[start])
       earliest[start - 1] = try first_allowed(calendar, clue, from)
-      pushed = earliest[start - 1] + next.number - clue.number
-      if pushed > earliest[start] {
-        earliest[start] = pushed
+
+      // The next clue may now be too close after this one.
+      pushed_to = earliest[start - 1] + next.number - clue.number
+      if pushed_to > earliest[start] {
+        earliest[start] = pushed_to
         end = start
       }
 
@@ -161,9 +180,11 @@ fn count_forward(calendar: Calendar, clues: [Clue]) -> List<Int>? {
       (previous, clue) = (clues[end - 1], clues[end])
       from = max(earliest[end], earliest[end - 1] + clue.number - previous.number)
       earliest[end] = try first_allowed(calendar, clue, from)
-      pulled = first_in_reach(calendar, previous, earliest[end - 1], clue, earliest[end])
-      if pulled > earliest[end - 1] {
-        earliest[end - 1] = pulled
+
+      // The previous clue may now be too far before this one.
+      pulled_to = first_in_reach(calendar, previous, earliest[end - 1], clue, earliest[end])
+      if pulled_to > earliest[end - 1] {
+        earliest[end - 1] = pulled_to
         start = end
       }
 
@@ -236,9 +257,11 @@ fn count_backward(calendar: Calendar, clues: [Clue]) -> List<Int>? {
       (clue, next) = (clues[start - 1], clues[start])
       until = min(latest[start - 1], latest[start] - (next.number - clue.number))
       latest[start - 1] = try last_allowed(calendar, clue, until)
-      pulled = last_in_reach(calendar, clue, latest[start - 1], next, latest[start])
-      if pulled < latest[start] {
-        latest[start] = pulled
+
+      // The next clue may now be too far after this one.
+      pulled_to = last_in_reach(calendar, clue, latest[start - 1], next, latest[start])
+      if pulled_to < latest[start] {
+        latest[start] = pulled_to
         end = start
       }
 
@@ -247,9 +270,11 @@ fn count_backward(calendar: Calendar, clues: [Clue]) -> List<Int>? {
       (previous, clue) = (clues[end - 1], clues[end])
       until = last_in_reach(calendar, previous, latest[end - 1], clue, latest[end])
       latest[end] = try last_allowed(calendar, clue, until)
-      pushed = latest[end] - (clue.number - previous.number)
-      if pushed < latest[end - 1] {
-        latest[end - 1] = pushed
+
+      // The previous clue may now be too close before this one.
+      pushed_to = latest[end] - (clue.number - previous.number)
+      if pushed_to < latest[end - 1] {
+        latest[end - 1] = pushed_to
         start = end
       }
 
